@@ -1,0 +1,49 @@
+// A scoring service for figure skating. NOTES.md lists the rules that must always hold.
+
+import cores
+import keys
+import settings
+import system
+import server/config
+import server/http
+import server/saved_state
+import ./officials
+import ./state { database, organizer_role }
+
+fn add_routes(edit router: http.Router<Text>) {
+  officials.add_routes(edit router)
+  router.health("/healthz", () => true)
+}
+
+fn read_organizer_token() -> keys.Key {
+  token = Keys.get("ORGANIZER_TOKEN") else fail settings.invalid("ORGANIZER_TOKEN", "is required")
+  if not keys.has_min_size(token, 16) {
+    fail settings.invalid("ORGANIZER_TOKEN", "must have at least 16 bytes")
+  }
+
+  token
+}
+
+fn main() {
+  system.private_file_modes()  // The files hold sealed grades, so other users mustn't read them.
+  host = settings.host("HOST") else "127.0.0.1"
+  port = settings.port("PORT") else 8080
+  organizer_token = read_organizer_token()
+  http_config = http.Config { max_body: 65_536, staff_role: organizer_role }
+
+  // Check the settings first, since opening the data may upgrade it, and that can't be undone.
+  http_config.validate(host)
+  with saved_state.Store = database.open() {
+    cores.each(config.core_count(port), _ => {
+      http.serve(
+        host,
+        port,
+        http_config,
+        request => officials.sign_in(request, organizer_token),
+        http.coded_errors,
+        add_routes,
+        store: database.upkeep(),
+      )
+    })
+  }
+}

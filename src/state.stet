@@ -1,0 +1,45 @@
+// The stored data, and the rules that every change to it follows.
+import error
+import server/saved_state { Tx }
+import server/store
+
+pub type Name = Text
+  where 1 <= it.char_count() <= 200 and not it.is_blank(),
+    "must have 1 to 200 characters, and not be blank"
+
+// The role that sign-in gives the organizer. Every other official has role 0.
+pub const organizer_role = 1
+
+pub data Official { name: Name, token_hash: Text }
+
+pub data OfficialIndexes { token_hash: store.Index<Text> }
+
+pub OfficialIndexes is store.Indexes<Text, Official> {
+  fn add_keys(edit self, _id: Text, official: Official) {
+    @token_hash.add_unique(official.token_hash)
+  }
+}
+
+pub type State {
+  pub officials: store.Table<Text, Official, store.InMemory, OfficialIndexes> = store.Table(),
+}
+
+pub State is store.Tables
+
+pub const database = saved_state.Database<State>.new()
+
+pub State is saved_state.Stored {
+  // Stops a request whose token stopped working after the request began.
+  fn check_caller(self, user: saved_state.AppUser, _now: Moment) {
+    hash = user.key_hash else return
+    if @officials.get(user.id)?.token_hash != hash { fail error.new(401, code: "token_revoked") }
+  }
+
+  // This runs after every change, whichever route made it. If a rule is broken, nothing is saved.
+  fn rules(before: State, after: State, edit tx: Tx) {
+    State { officials } = after
+
+    by_organizer = officials.all_changes(before.officials, (_, _, _) => tx.role == organizer_role)
+    tx.guard_rule("only the organizer adds an official", by_organizer)
+  }
+}
