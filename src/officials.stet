@@ -1,13 +1,20 @@
 // Officials, and the tokens that they sign in with.
 import codec
+import error
 import json { Json }
 import keys
 import server/auth
-import server/http { Created, Reply, Request, Response, Staff }
+import server/http { Created, Reply, Request, Response, SignedIn, Staff }
 import server/verbs { Verbs }
+import ./paging { Listed, Wanted }
 import ./state { database, Name, Official, organizer_role }
 
-pub fn add_routes(edit router: http.Router<Text>) { router.write("POST /officials", add) }
+pub fn add_routes(edit router: http.Router<Text>) {
+  router.write("POST /officials", add)
+  router.read("GET /officials", list)
+  router.write("DELETE /officials/:official/token", revoke_token)
+  router.write("POST /me/token", renew_token)
+}
 
 pub fn sign_in(request: http.SignInRequest, organizer_token: keys.Key) -> auth.SignIn<Text> {
   organizer = auth.verify_key("organizer", request.bearer(), organizer_token) catch e {
@@ -24,7 +31,7 @@ pub fn sign_in(request: http.SignInRequest, organizer_token: keys.Key) -> auth.S
 }
 
 data NewOfficial is Json { name: Name }
-data OfficialView is Json { id: Text, name: Text }
+data OfficialView is Json { id: Text, name: Text, is_revoked: Bool = false }
 
 // The reply is the only place where the new token is ever shown.
 fn add(organizer: Staff<Text>, request: Request, new: NewOfficial) -> Response {
@@ -33,5 +40,37 @@ fn add(organizer: Staff<Text>, request: Request, new: NewOfficial) -> Response {
     id = tx.new_id()
     state.officials.insert(id, Official { name: new.name, token_hash: codec.hex(token.hash) })
     Created(OfficialView { id, name: new.name }).respond().with_token("token", token)
+  })
+}
+
+fn list(_: Staff<Text>, request: Request, wanted: Wanted) -> Listed<OfficialView> {
+  database.read(request, state => {
+    page = state.officials.all().page(wanted.from, wanted.limit, (id, official) => {
+      OfficialView { id, name: official.name, is_revoked: official.token_hash is none }
+    })
+
+    Listed { items: page.items, next: page.next }
+  })
+}
+
+fn revoke_token(organizer: Staff<Text>, request: Request, official: Str) -> Response {
+  database.write(request, organizer, (state, _) => {
+    if not state.officials.update(official, row => { row.token_hash = none }) {
+      fail error.not_found()
+    }
+
+    http.empty(204)
+  })
+}
+
+// The organizer has seen an official's first token, so this swaps it for one that nobody else has.
+fn renew_token(caller: SignedIn<Text>, request: Request) -> Response {
+  token = auth.new_token()
+  database.write(request, caller, (state, tx) => {
+    if not state.officials.update(tx.user_id, row => { row.token_hash = codec.hex(token.hash) }) {
+      fail error.forbidden("The organizer's token is a setting of the server.", code: "not_allowed")
+    }
+
+    http.empty(204).with_token("token", token)
   })
 }

@@ -10,13 +10,14 @@ pub type Name = Text
 // The role that sign-in gives the organizer. Every other official has role 0.
 pub const organizer_role = 1
 
-pub data Official { name: Name, token_hash: Text }
+// `token_hash` is none once the token has been revoked.
+pub data Official { name: Name, token_hash: Text? }
 
 pub data OfficialIndexes { token_hash: store.Index<Text> }
 
 pub OfficialIndexes is store.Indexes<Text, Official> {
   fn add_keys(edit self, _id: Text, official: Official) {
-    @token_hash.add_unique(official.token_hash)
+    if official.token_hash is some(hash) { @token_hash.add_unique(hash) }
   }
 }
 
@@ -39,7 +40,17 @@ pub State is saved_state.Stored {
   fn rules(before: State, after: State, edit tx: Tx) {
     State { officials } = after
 
-    by_organizer = officials.all_changes(before.officials, (_, _, _) => tx.role == organizer_role)
-    tx.guard_rule("only the organizer adds an official", by_organizer)
+    // If the organizer could issue a second token, they could sign in as a judge at any time.
+    own_token = officials.all_changes(before.officials, (id, was, now) => match (was, now) {
+      (_, none) => false
+      (none, some(_)) => tx.role == organizer_role
+      (some(_), some(official)) => if official.token_hash is none {
+        tx.role == organizer_role
+      } else {
+        id == tx.user_id
+      }
+    })
+
+    tx.guard_rule("the organizer adds and revokes officials, who renew their own tokens", own_token)
   }
 }
