@@ -7,11 +7,13 @@ import system
 import server/config
 import server/http
 import server/saved_state
+import ./competitions
 import ./officials
 import ./state { database, organizer_role }
 
 fn add_routes(edit router: http.Router<Text>) {
   officials.add_routes(edit router)
+  competitions.add_routes(edit router)
   router.health("/healthz", () => true)
 }
 

@@ -1,6 +1,6 @@
 // Helpers for the scenes, which run the real server on a simulated network, disk and clock.
 import json
-import server/scenarios { TestClient, as_user }
+import server/scenarios { Reply, TestClient, as_user }
 import ./main
 
 const organizer_token = "the-organizer-token-for-tests"
@@ -21,3 +21,21 @@ pub fn add_official(name: Str) -> Person {
   reply = organizer().post("/officials", json.object().put("name", name).finish())
   Person { id: reply.text_at("id"), client: signed_in(name, reply.text_at("token")) }
 }
+
+pub fn post_competition(name: Str, caller: Str, judges: List<Text>) -> Reply {
+  body = json.object().put("name", name).put("caller", caller).put("judges", judges).finish()
+  organizer().post("/competitions", body)
+}
+
+pub data Rink { path: Text, caller: Person, judges: List<Person> }
+
+// A competition with officials of its own.
+pub fn open_rink(name: Str = "Nationals", panel_size: Size = 3) -> Rink {
+  caller = add_official("{name} caller")
+  judges = List.filled_by(panel_size, i => add_official("{name} judge {i}"))
+  id = post_competition(name, caller.id, judges.map(judge => judge.id)).text_at("id")
+  Rink { path: "/competitions/{id}", caller, judges }
+}
+
+// The status and the code of a refusal, as in "409 unsealed".
+pub fn refusal(reply: Reply) -> Text { "{reply.status()} {reply.text_at("error")}" }

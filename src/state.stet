@@ -2,6 +2,7 @@
 import error
 import server/saved_state { Tx }
 import server/store
+import ./panel { Panel }
 
 pub type Name = Text
   where 1 <= it.char_count() <= 200 and not it.is_blank(),
@@ -21,8 +22,22 @@ pub OfficialIndexes is store.Indexes<Text, Official> {
   }
 }
 
+// `caller` is the id of the technical caller.
+pub data Competition { name: Name, caller: Text, judges: Panel } where not judges.has(caller)
+
+pub data CompetitionIndexes { official: store.Index<Text> }
+
+pub CompetitionIndexes is store.Indexes<Text, Competition> {
+  fn add_keys(edit self, _id: Text, competition: Competition) {
+    @official.add(competition.caller)
+    for judge in competition.judges { @official.add(judge) }
+  }
+}
+
 pub type State {
   pub officials: store.Table<Text, Official, store.InMemory, OfficialIndexes> = store.Table(),
+  pub competitions: store.Table<Text, Competition, store.InMemory, CompetitionIndexes> =
+    store.Table(),
 }
 
 pub State is store.Tables
@@ -38,12 +53,13 @@ pub State is saved_state.Stored {
 
   // This runs after every change, whichever route made it. If a rule is broken, nothing is saved.
   fn rules(before: State, after: State, edit tx: Tx) {
-    State { officials } = after
+    State { officials, competitions } = after
+    is_organizer = tx.role == organizer_role
 
     // If the organizer could issue a second token, they could sign in as a judge at any time.
     own_token = officials.all_changes(before.officials, (id, was, now) => match (was, now) {
       (_, none) => false
-      (none, some(_)) => tx.role == organizer_role
+      (none, some(_)) => is_organizer
       (some(_), some(official)) => if official.token_hash is none {
         tx.role == organizer_role
       } else {
@@ -52,5 +68,8 @@ pub State is saved_state.Stored {
     })
 
     tx.guard_rule("the organizer adds and revokes officials, who renew their own tokens", own_token)
+
+    by_organizer = competitions.all_changes(before.competitions, (_, _, _) => is_organizer)
+    tx.guard_rule("only the organizer assigns a competition's officials", by_organizer)
   }
 }

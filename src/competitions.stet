@@ -1,0 +1,74 @@
+// The routes by which the organizer sets up a competition.
+import error
+import json { Json }
+import server/http { Created, Reply, Request, Response, SignedIn, Staff }
+import server/verbs { Verbs }
+import ./access
+import ./paging { Listed, Wanted }
+import ./panel { Panel }
+import ./state { Competition, database, Name, State }
+
+pub fn add_routes(edit router: http.Router<Text>) {
+  router.write("POST /competitions", create)
+  router.read("GET /competitions", list)
+  router.read("GET /competitions/:competition", show)
+}
+
+data Assigned is Json { id: Text, name: Text }
+data CompetitionView is Json { id: Text, name: Text, caller: Assigned, judges: List<Assigned> }
+
+fn assigned(state: State, id: Str) -> Assigned {
+  official = state.officials.get(id) else panic("an official is never removed")
+  Assigned { id, name: official.name }
+}
+
+fn view(state: State, id: Str, competition: Competition) -> CompetitionView {
+  CompetitionView {
+    id,
+    name: competition.name,
+    caller: assigned(state, competition.caller),
+    judges: competition.judges.map(judge => assigned(state, judge)),
+  }
+}
+
+fn check_assignable(state: State, id: Str) {
+  official = state.officials.get(id)
+    else fail error.bad_request("There's no such official.", code: "unknown_official")
+  if official.token_hash is none {
+    fail error.conflict("That official's token has been revoked.", code: "revoked_official")
+  }
+}
+
+data NewCompetition is Json { name: Name, caller: Text, judges: Panel }
+  where not judges.has(caller), "can't have its technical caller on the panel"
+
+fn create(organizer: Staff<Text>, request: Request, new: NewCompetition) -> Response {
+  database.write(request, organizer, (state, tx) => {
+    check_assignable(state, new.caller)
+    for judge in new.judges { check_assignable(state, judge) }
+
+    id = tx.new_id()
+    competition = Competition { name: new.name, caller: new.caller, judges: new.judges }
+    state.competitions.insert(id, competition)
+    Created(view(state, id, competition)).respond()
+  })
+}
+
+fn list(user: SignedIn<Text>, request: Request, wanted: Wanted) -> Listed<CompetitionView> {
+  database.read(request, state => {
+    page = if access.is_organizer(user) {
+      state.competitions.all().page(wanted.from, wanted.limit, (id, row) => view(state, id, row))
+    } else {
+      own = state.competitions.all_with_key(it => it.official, user.id)
+      own.page(wanted.from, wanted.limit, (id, row) => view(state, id, row))
+    }
+
+    Listed { items: page.items, next: page.next }
+  })
+}
+
+fn show(user: SignedIn<Text>, request: Request, competition: Str) -> CompetitionView {
+  database.read(request, state => {
+    view(state, competition, access.enter(state, user, competition).competition)
+  })
+}
