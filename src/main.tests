@@ -1,6 +1,7 @@
 import server/scenarios { anonymous, kill, start }
 import ./rink {
-  add_official, open_rink, organizer, post_competition, refusal, signed_in, with_server,
+  add_official, open_rink, organizer, post_competition, refusal, signed_in, values_json,
+  with_server,
 }
 
 test "only the organizer adds officials, whose tokens outlast a crash" with scenarios {
@@ -67,5 +68,38 @@ test "officials see only the competitions that they're assigned to" with scenari
     }
 
     expect organizer().get("/competitions").int_at("items.size") == 2
+  })
+}
+
+test "the organizer supplies values, which the officials can read" with scenarios {
+  with_server(() => {
+    rink = open_rink()
+    combination = values_json(:jump, 10.1, 0.59, cap: 1)
+    expect rink.set_values("3Lz+3T", combination).text_at("code") == "3Lz+3T"
+    expect rink.caller.client.put("{rink.path}/element-types/3A", combination).status() == 403
+    expect organizer().put("/competitions/none/element-types/3A", combination).status() == 404
+
+    listed = rink.judges[0].client.get("{rink.path}/element-types")
+    expect listed.int_at("items.size") == 4
+    expect listed.json_at("items.2.base_value") == "10.10"
+    expect listed.json_at("items.2.grade_points.0") == "-2.95"
+  })
+}
+
+test "values that can't be scored are refused" with scenarios {
+  with_server(() => {
+    rink = open_rink()
+    good = values_json(:jump, 4, 1, cap: 2)
+    expect rink.set_values("3T", good).status() == 200
+    for (part, mistake) in [
+      (`"base_value":4.00`, `"base_value":-4.00`),
+      (`"base_value":4.00`, `"base_value":4.005`),
+      ("[-5.00,", "["),
+      ("[-5.00,", "[5.00,"),
+      (`"cap":2`, `"cap":0`),
+      ("jump", "spin"),
+    ] {
+      expect rink.set_values("3T", good.replace(part, mistake)).status() == 400
+    }
   })
 }

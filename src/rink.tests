@@ -2,6 +2,7 @@
 import json
 import server/scenarios { Reply, TestClient, as_user }
 import ./main
+import ./scoring { BaseValue, Cap, GradePoints, Kind, Points, Values }
 
 const organizer_token = "the-organizer-token-for-tests"
 
@@ -29,12 +30,26 @@ pub fn post_competition(name: Str, caller: Str, judges: List<Text>) -> Reply {
 
 pub data Rink { path: Text, caller: Person, judges: List<Person> }
 
-// A competition with officials of its own.
+// The body that sets an element's values, where each grade is worth `step` more than the last.
+pub fn values_json(kind: Kind, base_value: BaseValue, step: Points, cap: Cap? = none) -> Text {
+  grade_points = List.filled_by(11, i => GradePoints(step * (i - 5)))
+  json.encode(Values { kind, base_value, grade_points, cap })
+}
+
+pub fn Rink.set_values(self, code: Str, body: Str) -> Reply {
+  organizer().put("{@path}/element-types/{code}", body)
+}
+
+// A competition with officials of its own, two jumps and a spin.
 pub fn open_rink(name: Str = "Nationals", panel_size: Size = 3) -> Rink {
   caller = add_official("{name} caller")
   judges = List.filled_by(panel_size, i => add_official("{name} judge {i}"))
   id = post_competition(name, caller.id, judges.map(judge => judge.id)).text_at("id")
-  Rink { path: "/competitions/{id}", caller, judges }
+  rink = Rink { path: "/competitions/{id}", caller, judges }
+  expect rink.set_values("3A", values_json(:jump, 8, 0.8, cap: 1)).status() == 200
+  expect rink.set_values("2A", values_json(:jump, 3.3, 0.33, cap: 2)).status() == 200
+  expect rink.set_values("CSp", values_json(:spin, 2, 0.2)).status() == 200
+  rink
 }
 
 // The status and the code of a refusal, as in "409 unsealed".

@@ -3,6 +3,7 @@ import error
 import server/saved_state { Tx }
 import server/store
 import ./panel { Panel }
+import ./scoring { Values }
 
 pub type Name = Text
   where 1 <= it.char_count() <= 200 and not it.is_blank(),
@@ -38,6 +39,8 @@ pub type State {
   pub officials: store.Table<Text, Official, store.InMemory, OfficialIndexes> = store.Table(),
   pub competitions: store.Table<Text, Competition, store.InMemory, CompetitionIndexes> =
     store.Table(),
+  // By competition and code.
+  pub element_types: store.Table<(Text, Text), Values> = store.Table(),
 }
 
 pub State is store.Tables
@@ -53,7 +56,7 @@ pub State is saved_state.Stored {
 
   // This runs after every change, whichever route made it. If a rule is broken, nothing is saved.
   fn rules(before: State, after: State, edit tx: Tx) {
-    State { officials, competitions } = after
+    State { officials, competitions, element_types } = after
     is_organizer = tx.role == organizer_role
 
     // If the organizer could issue a second token, they could sign in as a judge at any time.
@@ -71,5 +74,8 @@ pub State is saved_state.Stored {
 
     by_organizer = competitions.all_changes(before.competitions, (_, _, _) => is_organizer)
     tx.guard_rule("only the organizer assigns a competition's officials", by_organizer)
+
+    set_by_organizer = element_types.all_changes(before.element_types, (_, _, _) => is_organizer)
+    tx.guard_rule("only the organizer supplies values", set_by_organizer)
   }
 }

@@ -1,0 +1,50 @@
+// The routes for a competition's base values, points for each grade and caps.
+import error
+import format
+import json { Json }
+import server/http { Request, Response, SignedIn, Staff }
+import server/verbs { Verbs }
+import ./access
+import ./paging { Listed, Wanted }
+import ./scoring { Code, Values }
+import ./state { database }
+
+pub fn add_routes(edit router: http.Router<Text>) {
+  // allow(mass-assignment): The organizer supplies every one of an element's values.
+  router.write("PUT /competitions/:competition/element-types/:code", put)
+  router.read("GET /competitions/:competition/element-types", list)
+}
+
+data ElementType is Json { code: Text, values: format.Flat<Values> }
+
+fn put(
+  organizer: Staff<Text>,
+  request: Request,
+  competition: Str,
+  code: Code,
+  values: Values,
+) -> Response {
+  database.write(request, organizer, (state, _) => {
+    if not state.competitions.has(competition) { fail error.not_found() }
+
+    state.element_types.put((competition, code), values)
+    http.json_of(200, ElementType { code, values: format.Flat(values) })
+  })
+}
+
+fn list(
+  user: SignedIn<Text>,
+  request: Request,
+  competition: Str,
+  wanted: Wanted,
+) -> Listed<ElementType> {
+  database.read(request, state => {
+    _ = access.enter(state, user, competition)
+    rows = state.element_types.all().under(competition)
+    page = rows.page(wanted.from, wanted.limit, ((_, code), values) => {
+      ElementType { code, values: format.Flat(values) }
+    })
+
+    Listed { items: page.items, next: page.next }
+  })
+}
