@@ -1,9 +1,18 @@
 // Who may do what in a competition. An official's role comes from its current assignments alone.
 import error
 import server/http { SignedIn }
+import ./program { Program }
 import ./state { Competition, organizer_role, State }
 
 pub type Role = organizer | caller | judge
+
+pub type Action = read | call
+
+table may(role: Role, action: Action) -> Bool {
+  _       | :read => true
+  :caller | :call => true
+  _       | _     => false
+}
 
 pub fn is_organizer(user: SignedIn<Text>) -> Bool { user.role == organizer_role }
 
@@ -22,4 +31,20 @@ fn role_in(competition: Competition, user: SignedIn<Text>) -> Role? {
   if competition.caller == user.id { return :caller }
   if competition.judges.has(user.id) { return :judge }
   none
+}
+
+// Returns a copy of the program, if the user may do this with it.
+pub fn open_program(
+  state: State,
+  user: SignedIn<Text>,
+  id: Str,
+  action: Action,
+) -> (Viewer, Program) {
+  program = error.found(state.programs.get(id))
+  viewer = enter(state, user, program.competition)
+  if not may(viewer.role, action) {
+    fail error.forbidden("Your role in this competition doesn't allow that.", code: "not_allowed")
+  }
+
+  (viewer, program)
 }

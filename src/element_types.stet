@@ -27,7 +27,13 @@ fn put(
   database.write(request, organizer, (state, _) => {
     if not state.competitions.has(competition) { fail error.not_found() }
 
-    state.element_types.put((competition, code), values)
+    key = (Text(competition), Text(code))
+    is_used = state.programs.count_by(it => it.code, key) > 0
+    if is_used and state.element_types.get(key) != values {
+      fail error.conflict("An element has been confirmed with these values.", code: "in_use")
+    }
+
+    state.element_types.put(key, values)
     http.json_of(200, ElementType { code, values: format.Flat(values) })
   })
 }

@@ -10,12 +10,14 @@ import server/saved_state
 import ./competitions
 import ./element_types
 import ./officials
+import ./programs
 import ./state { database, organizer_role }
 
 fn add_routes(edit router: http.Router<Text>) {
   officials.add_routes(edit router)
   competitions.add_routes(edit router)
   element_types.add_routes(edit router)
+  programs.add_routes(edit router)
   router.health("/healthz", () => true)
 }
 

@@ -54,3 +54,21 @@ pub fn open_rink(name: Str = "Nationals", panel_size: Size = 3) -> Rink {
 
 // The status and the code of a refusal, as in "409 unsealed".
 pub fn refusal(reply: Reply) -> Text { "{reply.status()} {reply.text_at("error")}" }
+
+// Returns the new program's path.
+pub fn Rink.add_program(self, skater: Str = "Mia") -> Text {
+  reply = organizer().post("{@path}/programs", json.object().put("skater", skater).finish())
+  "/programs/{reply.text_at("id")}"
+}
+
+pub fn code_json(code: Str) -> Text { json.object().put("code", code).finish() }
+
+// Returns the new element's path.
+pub fn Rink.confirm(self, program: Str, code: Str) -> Text {
+  reply = @caller.client.post("{program}/elements", code_json(code))
+  "{program}/elements/{reply.text_at("id")}"
+}
+
+pub fn Rink.finish(self, program: Str) {
+  expect @caller.client.post("{program}/finish", "").status() == 200
+}

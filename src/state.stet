@@ -3,6 +3,7 @@ import error
 import server/saved_state { Tx }
 import server/store
 import ./panel { Panel }
+import ./program { Program }
 import ./scoring { Values }
 
 pub type Name = Text
@@ -35,12 +36,23 @@ pub CompetitionIndexes is store.Indexes<Text, Competition> {
   }
 }
 
+// `code` finds the programs that use a competition's type of element.
+pub data ProgramIndexes { competition: store.Index<Text>, code: store.Index<(Text, Text)> }
+
+pub ProgramIndexes is store.Indexes<Text, Program> {
+  fn add_keys(edit self, _id: Text, program: Program) {
+    @competition.add(program.competition)
+    for element in program.elements { @code.add((program.competition, element.call.code)) }
+  }
+}
+
 pub type State {
   pub officials: store.Table<Text, Official, store.InMemory, OfficialIndexes> = store.Table(),
   pub competitions: store.Table<Text, Competition, store.InMemory, CompetitionIndexes> =
     store.Table(),
   // By competition and code.
   pub element_types: store.Table<(Text, Text), Values> = store.Table(),
+  pub programs: store.Table<Text, Program, store.InMemory, ProgramIndexes> = store.Table(),
 }
 
 pub State is store.Tables
@@ -56,7 +68,7 @@ pub State is saved_state.Stored {
 
   // This runs after every change, whichever route made it. If a rule is broken, nothing is saved.
   fn rules(before: State, after: State, edit tx: Tx) {
-    State { officials, competitions, element_types } = after
+    State { officials, competitions, element_types, programs } = after
     is_organizer = tx.role == organizer_role
 
     // If the organizer could issue a second token, they could sign in as a judge at any time.
@@ -77,5 +89,20 @@ pub State is saved_state.Stored {
 
     set_by_organizer = element_types.all_changes(before.element_types, (_, _, _) => is_organizer)
     tx.guard_rule("only the organizer supplies values", set_by_organizer)
+
+    only_unused = element_types.all_changes(before.element_types, (key, was, now) => {
+      was == now or programs.count_by(it => it.code, key) == 0
+    })
+
+    tx.guard_rule("values don't change while an element uses them", only_unused)
+
+    called_by_caller = programs.all_changes(before.programs, (_, was, now) => match (was, now) {
+      (_, none) => false
+      (none, some(program)) => is_organizer and program.elements.is_empty()
+      (some(earlier), some(program)) => program.has_same_calls(earlier)
+        or competitions.get(earlier.competition)?.caller == tx.user_id
+    })
+
+    tx.guard_rule("the organizer adds a program, and only the caller calls it", called_by_caller)
   }
 }

@@ -1,0 +1,52 @@
+// A skater's program, and the steps by which it's called and graded.
+import error
+import ./scoring { Code, Values }
+
+// What the technical caller says was performed. It has a copy of that code's values, which can't
+// change while any element uses them, so a program can be scored from its own row.
+pub data Call { code: Code, values: Values }
+
+pub data Element { id: Text, call: Call }
+
+pub const max_elements = 50
+pub type Elements = List<Element> where it.size <= max_elements
+
+// `elements` are in the order skated. `is_finished` is the caller's word that the skate is over.
+pub data Program {
+  competition: Text,
+  skater: Text,
+  elements: Elements = [],
+  is_finished: Bool = false,
+}
+
+pub fn Program.index_of(self, element_id: Str) -> Size {
+  claim if succeeds {
+    result < @elements.size and @elements[result].id == element_id
+  }
+
+  error.found(@elements.find_where(element => element.id == element_id))
+}
+
+// Adds an element at `position`, which counts from 1, or else at the end.
+pub fn Program.confirm(edit self, take element: Element, position: Int?) {
+  if @elements.size == max_elements {
+    fail error.conflict("A program has at most {max_elements} elements.", code: "too_many_elements")
+  }
+
+  next = @elements.size + 1
+  place = position else next
+  if not 1 <= place <= next {
+    fail error.conflict("The position has to be from 1 to {next}.", code: "bad_position")
+  }
+
+  @elements.insert(place - 1, element)
+}
+
+// Whether the two agree on all that the technical caller decides.
+pub fn Program.has_same_calls(self, other: Program) -> Bool {
+  @is_finished == other.is_finished
+    and @elements.size == other.elements.size
+    and every at in 0..@elements.size { @elements[at].has_same_call(other.elements[at]) }
+}
+
+fn Element.has_same_call(self, other: Element) -> Bool { @id == other.id and @call == other.call }

@@ -1,0 +1,68 @@
+import server/scenarios
+import ./rink { code_json, open_rink, organizer, refusal, values_json, with_server }
+
+with scenarios
+
+test "elements are kept in the order skated, even if one is confirmed late" {
+  with_server(() => {
+    rink = open_rink()
+    program = rink.add_program()
+    for code in ["3A", "CSp"] { _ = rink.confirm(program, code) }
+
+    late = rink.caller.client.post("{program}/elements", `{"code":"2A","position":2}`)
+    expect late.status() == 201 and late.int_at("position") == 2
+    for position in [0, 5] {
+      reply =
+        rink.caller.client.post("{program}/elements", "\{\"code\":\"2A\",\"position\":{position}}")
+      expect refusal(reply) == "409 bad_position"
+    }
+
+    shown = rink.judges[0].client.get(program)
+    expect [0, 1, 2].map(at => shown.text_at("elements.{at}.code")) == ["3A", "2A", "CSp"]
+    expect organizer().get("{rink.path}/programs").text_at("items.0.skater") == "Mia"
+  })
+}
+
+test "only the competition's caller confirms an element or finishes a program" {
+  with_server(() => {
+    (rink, other) = (open_rink(), open_rink("Gala"))
+    program = rink.add_program()
+    for (client, status) in [
+      (organizer(), 403),
+      (rink.judges[0].client, 403),
+      (other.caller.client, 404),
+    ] {
+      expect client.post("{program}/elements", code_json("3A")).status() == status
+      expect client.post("{program}/finish", "").status() == status
+    }
+
+    expect refusal(rink.caller.client.post("{program}/elements", code_json("5A")))
+      == "400 unknown_code"
+    rink.finish(program)
+    expect organizer().get(program).json_at("is_finished") == "true"
+  })
+}
+
+test "values can be corrected only while no element uses them" {
+  with_server(() => {
+    rink = open_rink()
+    corrected = values_json(:jump, 8.5, 0.8, cap: 1)
+    expect rink.set_values("3A", corrected).status() == 200
+
+    program = rink.add_program()
+    for _ in 0..2 { _ = rink.confirm(program, "3A") }
+    expect refusal(rink.set_values("3A", values_json(:jump, 9, 0.8))) == "409 in_use"
+    expect rink.set_values("3A", corrected).status() == 200
+    expect open_rink("Gala").set_values("3A", corrected).status() == 200
+  })
+}
+
+test "a program has at most 50 elements" {
+  with_server(() => {
+    rink = open_rink()
+    program = rink.add_program()
+    for _ in 0..50 { _ = rink.confirm(program, "CSp") }
+    reply = rink.caller.client.post("{program}/elements", code_json("CSp"))
+    expect refusal(reply) == "409 too_many_elements"
+  })
+}
