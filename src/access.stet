@@ -1,29 +1,33 @@
 // Who may do what in a competition. An official's role comes from its current assignments alone.
 import error
 import server/http { SignedIn }
+import server/private_rows { Reader }
 import ./program { Program }
 import ./state { Competition, organizer_role, State }
 
 pub type Role = organizer | caller | judge
 
-pub type Action = read | call
+pub type Action = read | call | grade
 
 table may(role: Role, action: Action) -> Bool {
-  _       | :read => true
-  :caller | :call => true
-  _       | _     => false
+  _       | :read  => true
+  :caller | :call  => true
+  :judge  | :grade => true
+  _       | _      => false
 }
 
 pub fn is_organizer(user: SignedIn<Text>) -> Bool { user.role == organizer_role }
 
-// Someone who has a role in this competition.
-pub check Viewer { pub competition: Competition, role: Role }
+// Someone who has a role in this competition. `reader` lets them read and give their own grades.
+pub check Viewer { pub competition: Competition, pub reader: Reader, role: Role }
 
 // To an official who has no role in it, a competition doesn't exist.
 pub fn enter(state: State, user: SignedIn<Text>, competition_id: Str) -> Viewer {
+  claim if succeeds { result.reader.owner == user.id }
+
   competition = error.found(state.competitions.get(competition_id))
   role = error.found(role_in(competition, user))
-  Viewer { competition, role }
+  Viewer { competition, reader: private_rows.read_as(user.id), role }
 }
 
 fn role_in(competition: Competition, user: SignedIn<Text>) -> Role? {

@@ -6,12 +6,18 @@ import settings
 import system
 import server/config
 import server/http
+import server/private_rows
 import server/saved_state
+import ./access
 import ./competitions
 import ./element_types
 import ./officials
 import ./programs
 import ./state { database, organizer_role }
+
+// A sealed grade is read or given with its author's Reader, and no code can get a Reader for anyone
+// but the user who signed in.
+claim never uses private_rows.read_as except [access.enter]
 
 fn add_routes(edit router: http.Router<Text>) {
   officials.add_routes(edit router)

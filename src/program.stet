@@ -1,12 +1,13 @@
 // A skater's program, and the steps by which it's called and graded.
 import error
+import ./ballot { Ballot }
 import ./scoring { Code, Values }
 
 // What the technical caller says was performed. It has a copy of that code's values, which can't
 // change while any element uses them, so a program can be scored from its own row.
 pub data Call { code: Code, values: Values }
 
-pub data Element { id: Text, call: Call }
+pub data Element { id: Text, call: Call, ballot: Ballot }
 
 pub const max_elements = 50
 pub type Elements = List<Element> where it.size <= max_elements
@@ -50,3 +51,16 @@ pub fn Program.has_same_calls(self, other: Program) -> Bool {
 }
 
 fn Element.has_same_call(self, other: Element) -> Bool { @id == other.id and @call == other.call }
+
+// Whether `user_id` may turn the grades of `earlier` into these.
+pub fn Program.grades_may_follow(self, earlier: Program, user_id: Str) -> Bool {
+  @elements.all(element => match earlier.elements.first_where(was => was.id == element.id) {
+    some(was) => element.ballot.may_follow(was.ballot, user_id)
+    none => element.ballot.is_blank()
+  })
+}
+
+// Whether every element that's still being graded has just these judges.
+pub fn Program.is_graded_by(self, judges: [Text]) -> Bool {
+  @elements.all(element => not element.ballot.is_sealed() or element.ballot.judges() == judges)
+}

@@ -4,9 +4,10 @@ import json { Json }
 import server/http { Created, Reply, Request, Response, SignedIn, Staff }
 import server/verbs { Verbs }
 import ./access { Action, Viewer }
+import ./ballot { Ballot }
 import ./paging { Listed, Wanted }
 import ./program { Call, Element, Program }
-import ./scoring { Code }
+import ./scoring { Code, Grade }
 import ./sheet { Line, line_of, Sheet, sheet_of, Summary, summary_of }
 import ./state { database, Name, State }
 
@@ -16,6 +17,7 @@ pub fn add_routes(edit router: http.Router<Text>) {
   router.read("GET /programs/:program", show)
   router.write("POST /programs/:program/elements", confirm)
   router.write("POST /programs/:program/finish", finish)
+  router.write("PUT /programs/:program/elements/:element/grade", grade)
 }
 
 const max_programs = 500
@@ -55,8 +57,8 @@ fn list(
 
 fn show(user: SignedIn<Text>, request: Request, program: Str) -> Sheet {
   database.read(request, state => {
-    (_, row) = access.open_program(state, user, program, :read)
-    sheet_of(program, row)
+    (viewer, row) = access.open_program(state, user, program, :read)
+    sheet_of(program, row, viewer.reader)
   })
 }
 
@@ -72,20 +74,54 @@ data Confirmation is Json { code: Code, position: Int? }
 
 fn confirm(user: SignedIn<Text>, request: Request, program: Str, sent: Confirmation) -> Response {
   database.write(request, user, (state, tx) => {
-    (_, opened) = access.open_program(state, user, program, :call)
+    (viewer, opened) = access.open_program(state, user, program, :call)
     var row = opened
     id = tx.new_id()
-    row.confirm(Element { id, call: call_of(state, row, sent.code) }, sent.position)
+    call = call_of(state, row, sent.code)
+    row.confirm(Element { id, call, ballot: Ballot(viewer.competition.judges) }, sent.position)
     state.programs.put(program, row)
-    Created(line_of(row, row.index_of(id))).respond()
+    Created(line_of(row, row.index_of(id), viewer.reader)).respond()
   })
 }
 
 fn finish(user: SignedIn<Text>, request: Request, program: Str) -> Response {
   database.write(request, user, (state, _) => {
-    (_, opened) = access.open_program(state, user, program, :call)
+    (viewer, opened) = access.open_program(state, user, program, :call)
     row = Program { ..opened, is_finished: true }
     state.programs.put(program, row)
-    http.json_of(200, sheet_of(program, row))
+    http.json_of(200, sheet_of(program, row, viewer.reader))
+  })
+}
+
+// Edits one element, if the user may do `action`, and replies with its line of the sheet.
+fn change_element(
+  edit state: State,
+  user: SignedIn<Text>,
+  program_id: Str,
+  element_id: Str,
+  action: Action,
+  change: fn(edit Element, Viewer) fails error.Error,
+) -> Response {
+  (viewer, opened) = access.open_program(state, user, program_id, action)
+  var row = opened
+  at = row.index_of(element_id)
+  change(edit row.elements[at], viewer)
+  state.programs.put(program_id, row)
+  http.json_of(200, line_of(row, at, viewer.reader))
+}
+
+data NewGrade is Json { grade: Grade }
+
+fn grade(
+  user: SignedIn<Text>,
+  request: Request,
+  program: Str,
+  element: Str,
+  new: NewGrade,
+) -> Response {
+  database.write(request, user, (state, _) => {
+    change_element(edit state, user, program, element, :grade, (graded, viewer) => {
+      graded.ballot.give(viewer.reader, new.grade)
+    })
   })
 }

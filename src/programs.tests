@@ -1,4 +1,5 @@
 import server/scenarios
+import server/two_worlds
 import ./rink { code_json, open_rink, organizer, refusal, values_json, with_server }
 
 with scenarios
@@ -64,5 +65,55 @@ test "a program has at most 50 elements" {
     for _ in 0..50 { _ = rink.confirm(program, "CSp") }
     reply = rink.caller.client.post("{program}/elements", code_json("CSp"))
     expect refusal(reply) == "409 too_many_elements"
+  })
+}
+
+test "a grade is shown only to its author until the whole panel has graded" {
+  with_server(() => {
+    rink = open_rink()
+    program = rink.add_program()
+    jump = rink.confirm(program, "3A")
+    rink.grade(jump, [1, 4])
+    expect rink.judges[1].grade(jump, 3).int_at("own_grade") == 3
+    for client in [organizer(), rink.caller.client, rink.judges[2].client] {
+      shown = client.get(program)
+      expect shown.json_at("elements.0.grades") == "null"
+      expect shown.json_at("elements.0.own_grade") == "null"
+      expect shown.text_at("elements.0.waiting_for.0") == rink.judges[2].id
+    }
+
+    expect rink.judges[2].grade(jump, -2).int_at("grades.1.grade") == 3
+    expect organizer().get(program).text_at("elements.0.grades.2.judge") == rink.judges[2].id
+    expect refusal(rink.judges[0].grade(jump, 5)) == "409 unsealed"
+  })
+}
+
+test "only the panel grades, and only from -5 to +5" {
+  with_server(() => {
+    (rink, other) = (open_rink(), open_rink("Gala"))
+    program = rink.add_program()
+    jump = rink.confirm(program, "3A")
+    expect rink.caller.grade(jump, 1).status() == 403
+    expect organizer().put("{jump}/grade", `{"grade":1}`).status() == 403
+    expect other.judges[0].grade(jump, 1).status() == 404
+    expect rink.judges[0].grade("{program}/elements/none", 1).status() == 404
+    for grade in [-6, 6] { expect rink.judges[0].grade(jump, grade).status() == 400 }
+  })
+}
+
+// The grades differ between two worlds. The others then try every route, and the test fails if
+// they're sent anything different.
+test "nobody else can tell which grade a judge gave" {
+  two_worlds.run(with_server, worlds => {
+    rink = open_rink(panel_size: 4)
+    jump = rink.confirm(rink.add_program(), "3A")
+    rink.grade(jump, [1, 2])
+    author = rink.judges[2]
+    _ = worlds.secretly_either(
+      owner: author.client,
+      outsiders: [organizer(), rink.caller.client, rink.judges[0].client],
+      () => author.grade(jump, -4),
+      () => author.grade(jump, 5),
+    )
   })
 }

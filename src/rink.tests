@@ -72,3 +72,12 @@ pub fn Rink.confirm(self, program: Str, code: Str) -> Text {
 pub fn Rink.finish(self, program: Str) {
   expect @caller.client.post("{program}/finish", "").status() == 200
 }
+
+pub fn Person.grade(self, element: Str, grade: Int) -> Reply {
+  @client.put("{element}/grade", json.object().put("grade", grade).finish())
+}
+
+// The first judges give these grades, one each.
+pub fn Rink.grade(self, element: Str, grades: [Int]) {
+  for seat, grade in grades { expect @judges[seat].grade(element, grade).status() == 200 }
+}

@@ -59,6 +59,11 @@ pub State is store.Tables
 
 pub const database = saved_state.Database<State>.new()
 
+fn State.has_current_panel(self, program: Program) -> Bool {
+  @competitions.get(program.competition) is some(competition)
+    and program.is_graded_by(competition.judges)
+}
+
 pub State is saved_state.Stored {
   // Stops a request whose token stopped working after the request began.
   fn check_caller(self, user: saved_state.AppUser, _now: Moment) {
@@ -104,5 +109,18 @@ pub State is saved_state.Stored {
     })
 
     tx.guard_rule("the organizer adds a program, and only the caller calls it", called_by_caller)
+
+    graded_by_author = programs.all_changes(before.programs, (_, was, now) => match (was, now) {
+      (some(earlier), some(program)) => program.grades_may_follow(earlier, tx.user_id)
+      _ => true
+    })
+
+    tx.guard_rule("only its author changes a grade, and only while it's sealed", graded_by_author)
+
+    whole_panel = programs.all_changes(before.programs, (_, _, now) => {
+      now is not some(program) or after.has_current_panel(program)
+    })
+
+    tx.guard_rule("a sealed element waits for the competition's whole panel", whole_panel)
   }
 }

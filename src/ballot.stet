@@ -1,0 +1,105 @@
+// The panel's grades for one element. They're private to this module, which gives out a sealed
+// grade only to a `Reader` for its author. Keep it small, and keep handlers out of it.
+import error
+import server/private_rows { Reader }
+import server/store
+import ./panel { Panel }
+import ./scoring { Grade, max_panel, min_panel }
+
+data Seat { judge: Text, grade: Grade? = none }
+
+pub type Ballot { seats: List<Seat> }
+  claim min_panel <= @seats.size <= max_panel
+
+  // No judge is counted twice.
+  // allow(slow-guard): The claim above keeps it to 15 seats.
+  claim every i in 0..@seats.size {
+    every j in 0..i { @seats[i].judge != @seats[j].judge }
+  }
+
+pub Ballot is store.Row
+pub Ballot is Equal
+
+pub fn Ballot.new(judges: Panel) -> Ballot {
+  claim result.seats.size == judges.size
+  claim every i in 0..judges.size { result.seats[i] == Seat { judge: judges[i], grade: none } }
+
+  Ballot { seats: judges.map(judge => Seat { judge }) }
+}
+
+pub fn Ballot.is_sealed(self) -> Bool {
+  claim result == any seat in @seats { seat.grade is none }
+
+  not @seats.all(seat => seat.grade is not none)
+}
+
+pub fn Ballot.judges(self) -> List<Text> { @seats.map(seat => seat.judge) }
+
+// The judges who have yet to grade.
+pub fn Ballot.waiting_for(self) -> List<Text> {
+  @seats.filter(seat => seat.grade is none).map(seat => seat.judge)
+}
+
+pub fn Ballot.own_grade(self, author: Reader) -> Grade? {
+  claim if result is not none {
+    any seat in @seats { seat.judge == author.owner and seat.grade == result }
+  }
+
+  @seats.first_where(seat => seat.judge == author.owner)?.grade
+}
+
+pub data Mark { judge: Text, grade: Grade }
+
+// Returns none until the whole panel has graded.
+pub fn Ballot.unsealed(self) -> List<Mark>? {
+  claim (result is none) == @is_sealed()
+  claim if result is some(marks) {
+    min_panel <= marks.size <= max_panel
+      and marks.size == @seats.size
+      and every i in 0..marks.size {
+        marks[i].judge == @seats[i].judge and @seats[i].grade == marks[i].grade
+      }
+  }
+
+  if @is_sealed() { return none }
+  @seats.map(seat => Mark { judge: seat.judge, grade: seat.grade else panic("it's unsealed") })
+}
+
+// Sets the author's grade, which they may change for as long as it's sealed.
+pub fn Ballot.give(edit self, author: Reader, grade: Grade) {
+  claim if not (old self).is_sealed() or fails { @seats == old @seats }
+  claim if (old self).is_sealed() and (old @seats).any(seat => seat.judge == author.owner) {
+    succeeds
+  }
+
+  claim @seats.size == (old @seats).size
+  claim if succeeds {
+    every i in 0..@seats.size {
+      @seats[i].judge == (old @seats)[i].judge
+        and @seats[i].grade
+          == if @seats[i].judge == author.owner { some(grade) } else { (old @seats)[i].grade }
+    }
+  }
+
+  if not @is_sealed() {
+    // The last judge to grade may be retrying after a lost reply.
+    if @own_grade(author) == grade { return }
+    fail error.conflict("The whole panel has graded, so the grades are final.", code: "unsealed")
+  }
+
+  at = @seats.find_where(seat => seat.judge == author.owner)
+    else fail error.forbidden("You aren't on this element's panel.", code: "not_allowed")
+  @seats[at].grade = grade
+}
+
+pub fn Ballot.is_blank(self) -> Bool { @seats.all(seat => seat.grade is none) }
+
+// Whether `user_id` may turn `earlier` into this ballot. It's for the store's rules.
+pub fn Ballot.may_follow(self, earlier: Ballot, user_id: Str) -> Bool {
+  if not earlier.is_sealed() { return self == earlier }
+
+  @seats.all(seat => {
+    seat.judge == user_id
+      or seat.grade == earlier.seats.first_where(was => was.judge == seat.judge)?.grade
+  })
+}
