@@ -40,7 +40,7 @@ test "only the competition's caller confirms an element or finishes a program" {
     expect refusal(rink.caller.client.post("{program}/elements", code_json("5A")))
       == "400 unknown_code"
     rink.finish(program)
-    expect organizer().get(program).json_at("is_finished") == "true"
+    expect organizer().get(program).json_at("held_by") == "[]"
   })
 }
 
@@ -115,5 +115,27 @@ test "nobody else can tell which grade a judge gave" {
       () => author.grade(jump, -4),
       () => author.grade(jump, 5),
     )
+  })
+}
+
+test "the total is held until the program is finished and every grade is in" {
+  with_server(() => {
+    rink = open_rink(panel_size: 5)
+    program = rink.add_program()
+    (jump, spin) = (rink.confirm(program, "3A"), rink.confirm(program, "CSp"))
+    rink.grade(jump, [-5, 1, 1, 2, 5])
+    rink.grade(spin, [0, 0, 1, 1])
+
+    held = organizer().get(program)
+    expect held.json_at("total") == "null"
+    expect held.json_at("held_by") == `["unfinished","missing_grades"]`
+    expect held.json_at("elements.0.mean") == "1.07" and held.json_at("elements.0.points") == "9.07"
+    expect held.json_at("elements.1.mean") == "null" and held.json_at("elements.1.points") == "null"
+
+    expect rink.judges[4].grade(spin, 3).json_at("points") == "2.13"
+    expect organizer().get(program).json_at("total") == "null"
+    rink.finish(program)
+    expect organizer().get(program).json_at("total") == "11.20"
+    expect organizer().get("{rink.path}/programs").json_at("items.0.total") == "11.20"
   })
 }

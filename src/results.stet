@@ -1,0 +1,72 @@
+// What each element earns, and the skater's total. None of it is stored, so it always follows the
+// calls as they stand.
+import ./program { Element, Program }
+import ./scoring { Points, trimmed_mean }
+
+// `elements` are in the order skated.
+pub fn is_over_cap(elements: [Element], at: Size) -> Bool {
+  require at < elements.size
+
+  spec jump = elements[at].call
+  spec attempt = elements[..at + 1].count(element => element.call.code == jump.code)
+  claim result == (jump.values.cap is some(limit) and attempt > limit)
+
+  // A spin never loses its points, and nor does the first attempt at a jump.
+  claim if result { jump.values.kind is :jump }
+  claim if result {
+    any i in 0..at { elements[i].call.code == jump.code }
+  }
+
+  call = elements[at].call
+  cap = call.values.cap else return false
+  elements[..at].count(earlier => earlier.call.code == call.code) >= cap
+}
+
+pub data Score { mean: Points, points: Points }
+
+// Returns none until the whole panel has graded.
+pub fn score_of(elements: [Element], at: Size) -> Score? {
+  require at < elements.size
+
+  spec own = elements[at].call.values
+  claim (result is none) == elements[at].ballot.is_sealed()
+  claim if result is some(score) {
+    elements[at].ballot.unsealed() is some(given)
+      and score.mean == trimmed_mean(given.map(mark => own.grade_points[mark.grade + 5]))
+      and score.points == if is_over_cap(elements, at) { 0 } else { own.base_value + score.mean }
+  }
+
+  Element { call, ballot, .. } = elements[at]
+  marks = try ballot.unsealed()
+  mean = call.values.mean_of(marks.map(mark => mark.grade))
+  Score { mean, points: if is_over_cap(elements, at) { 0 } else { call.values.base_value + mean } }
+}
+
+// A reason that a skater has no total yet.
+pub type Hold = unfinished | missing_grades
+
+pub fn holds_on(program: Program) -> List<Hold> {
+  var holds = List<Hold>()
+  if not program.is_finished { holds.push(:unfinished) }
+  if program.elements.any(element => element.ballot.is_sealed()) { holds.push(:missing_grades) }
+  holds
+}
+
+pub fn total_of(program: Program) -> Points? {
+  spec all = program.elements
+  claim (result is not none)
+    == (program.is_finished and every element in all { not element.ballot.is_sealed() })
+  claim if result is some(sum) {
+    sum.units == range_list(0, all.size).sum(at => score_of(all, at)?.points.units else 0)
+  }
+
+  if not holds_on(program).is_empty() { return none }
+
+  var total: Points = 0
+  for at in 0..program.elements.size {
+    score = score_of(program.elements, at) else panic("no grade is missing")
+    total += score.points
+  }
+
+  total
+}
