@@ -19,7 +19,12 @@ table may(role: Role, action: Action) -> Bool {
 pub fn is_organizer(user: SignedIn<Text>) -> Bool { user.role == organizer_role }
 
 // Someone who has a role in this competition. `reader` lets them read and give their own grades.
-pub check Viewer { pub competition: Competition, pub reader: Reader, role: Role }
+pub check Viewer {
+  pub competition_id: Text,
+  pub competition: Competition,
+  pub reader: Reader,
+  role: Role,
+}
 
 // To an official who has no role in it, a competition doesn't exist.
 pub fn enter(state: State, user: SignedIn<Text>, competition_id: Str) -> Viewer {
@@ -27,7 +32,7 @@ pub fn enter(state: State, user: SignedIn<Text>, competition_id: Str) -> Viewer 
 
   competition = error.found(state.competitions.get(competition_id))
   role = error.found(role_in(competition, user))
-  Viewer { competition, reader: private_rows.read_as(user.id), role }
+  Viewer { competition_id, competition, reader: private_rows.read_as(user.id), role }
 }
 
 fn role_in(competition: Competition, user: SignedIn<Text>) -> Role? {

@@ -7,7 +7,24 @@ import ./scoring { Code, Values }
 // change while any element uses them, so a program can be scored from its own row.
 pub data Call { code: Code, values: Values }
 
-pub data Element { id: Text, call: Call, ballot: Ballot }
+pub data Element { id: Text, call: Call, ballot: Ballot, is_under_review: Bool = false }
+
+fn Element.check_under_review(self) {
+  if not @is_under_review {
+    fail error.conflict("That element isn't under review.", code: "not_under_review")
+  }
+}
+
+// Ends the review with the element's final call. Its grades stand either way.
+pub fn Element.close_review(edit self, take call: Call) {
+  claim succeeds == old @is_under_review
+  claim if succeeds { @call == old call and not @is_under_review }
+  claim @ballot == old @ballot
+
+  @check_under_review()
+  @call = call
+  @is_under_review = false
+}
 
 pub const max_elements = 50
 pub type Elements = List<Element> where it.size <= max_elements
@@ -43,6 +60,21 @@ pub fn Program.confirm(edit self, take element: Element, position: Int?) {
   @elements.insert(place - 1, element)
 }
 
+// Ends a review that found that the element wasn't performed at all.
+pub fn Program.strike(edit self, element_id: Str) {
+  at = @index_of(element_id)
+  @elements[at].check_under_review()
+  _ = @elements.remove(at)
+}
+
+// Whether every element of `earlier` that wasn't under review is still here, with the same call.
+pub fn Program.keeps_settled_calls(self, earlier: Program) -> Bool {
+  earlier.elements.all(was => {
+    was.is_under_review
+      or @elements.any(element => element.id == was.id and element.call == was.call)
+  })
+}
+
 // Whether the two agree on all that the technical caller decides.
 pub fn Program.has_same_calls(self, other: Program) -> Bool {
   @is_finished == other.is_finished
@@ -50,7 +82,9 @@ pub fn Program.has_same_calls(self, other: Program) -> Bool {
     and every at in 0..@elements.size { @elements[at].has_same_call(other.elements[at]) }
 }
 
-fn Element.has_same_call(self, other: Element) -> Bool { @id == other.id and @call == other.call }
+fn Element.has_same_call(self, other: Element) -> Bool {
+  @id == other.id and @call == other.call and @is_under_review == other.is_under_review
+}
 
 // Whether `user_id` may turn the grades of `earlier` into these.
 pub fn Program.grades_may_follow(self, earlier: Program, user_id: Str) -> Bool {

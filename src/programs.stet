@@ -18,6 +18,9 @@ pub fn add_routes(edit router: http.Router<Text>) {
   router.write("POST /programs/:program/elements", confirm)
   router.write("POST /programs/:program/finish", finish)
   router.write("PUT /programs/:program/elements/:element/grade", grade)
+  router.write("POST /programs/:program/elements/:element/review", open_review)
+  router.write("POST /programs/:program/elements/:element/review/close", close_review)
+  router.write("DELETE /programs/:program/elements/:element", strike)
 }
 
 const max_programs = 500
@@ -62,8 +65,8 @@ fn show(user: SignedIn<Text>, request: Request, program: Str) -> Sheet {
   })
 }
 
-fn call_of(state: State, program: Program, code: Code) -> Call {
-  values = state.element_types.get((program.competition, code)) else fail error.bad_request(
+fn call_of(state: State, viewer: Viewer, code: Code) -> Call {
+  values = state.element_types.get((viewer.competition_id, code)) else fail error.bad_request(
     "The competition has no values for that code.",
     code: "unknown_code",
   )
@@ -77,7 +80,7 @@ fn confirm(user: SignedIn<Text>, request: Request, program: Str, sent: Confirmat
     (viewer, opened) = access.open_program(state, user, program, :call)
     var row = opened
     id = tx.new_id()
-    call = call_of(state, row, sent.code)
+    call = call_of(state, viewer, sent.code)
     row.confirm(Element { id, call, ballot: Ballot(viewer.competition.judges) }, sent.position)
     state.programs.put(program, row)
     Created(line_of(row, row.index_of(id), viewer.reader)).respond()
@@ -100,12 +103,12 @@ fn change_element(
   program_id: Str,
   element_id: Str,
   action: Action,
-  change: fn(edit Element, Viewer) fails error.Error,
+  change: fn(edit Element, Viewer, State) fails error.Error,
 ) -> Response {
   (viewer, opened) = access.open_program(state, user, program_id, action)
   var row = opened
   at = row.index_of(element_id)
-  change(edit row.elements[at], viewer)
+  change(edit row.elements[at], viewer, state)
   state.programs.put(program_id, row)
   http.json_of(200, line_of(row, at, viewer.reader))
 }
@@ -120,8 +123,43 @@ fn grade(
   new: NewGrade,
 ) -> Response {
   database.write(request, user, (state, _) => {
-    change_element(edit state, user, program, element, :grade, (graded, viewer) => {
+    change_element(edit state, user, program, element, :grade, (graded, viewer, _) => {
       graded.ballot.give(viewer.reader, new.grade)
     })
+  })
+}
+
+fn open_review(user: SignedIn<Text>, request: Request, program: Str, element: Str) -> Response {
+  database.write(request, user, (state, _) => {
+    change_element(edit state, user, program, element, :call, (reviewed, _, _) => {
+      reviewed.is_under_review = true
+    })
+  })
+}
+
+// The code is required even if it stays the same, so that a review never ends by an omission.
+data Ruling is Json { code: Code }
+
+fn close_review(
+  user: SignedIn<Text>,
+  request: Request,
+  program: Str,
+  element: Str,
+  ruling: Ruling,
+) -> Response {
+  database.write(request, user, (state, _) => {
+    change_element(edit state, user, program, element, :call, (reviewed, viewer, current) => {
+      reviewed.close_review(call_of(current, viewer, ruling.code))
+    })
+  })
+}
+
+fn strike(user: SignedIn<Text>, request: Request, program: Str, element: Str) -> Response {
+  database.write(request, user, (state, _) => {
+    (_, opened) = access.open_program(state, user, program, :call)
+    var row = opened
+    row.strike(element)
+    state.programs.put(program, row)
+    http.empty(204)
   })
 }

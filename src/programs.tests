@@ -1,6 +1,6 @@
 import server/scenarios
 import server/two_worlds
-import ./rink { code_json, open_rink, organizer, refusal, values_json, with_server }
+import ./rink { code_json, open_rink, organizer, refusal, total, values_json, with_server }
 
 with scenarios
 
@@ -104,6 +104,7 @@ test "only the panel grades, and only from -5 to +5" {
 // The grades differ between two worlds. The others then try every route, and the test fails if
 // they're sent anything different.
 test "nobody else can tell which grade a judge gave" {
+  set_time_limit(5m)
   two_worlds.run(with_server, worlds => {
     rink = open_rink(panel_size: 4)
     jump = rink.confirm(rink.add_program(), "3A")
@@ -137,5 +138,69 @@ test "the total is held until the program is finished and every grade is in" {
     rink.finish(program)
     expect organizer().get(program).json_at("total") == "11.20"
     expect organizer().get("{rink.path}/programs").json_at("items.0.total") == "11.20"
+  })
+}
+
+test "renaming an early jump changes whether a later one scores" {
+  with_server(() => {
+    rink = open_rink()
+    program = rink.add_program()
+    (first, second) = (rink.confirm(program, "3A"), rink.confirm(program, "3A"))
+    rink.grade(first, [1, 1, 1])
+    rink.grade(second, [2, 2, 2])
+    rink.finish(program)
+    expect total(program) == "8.80"
+    expect organizer().get(program).json_at("elements.1.is_over_cap") == "true"
+
+    expect rink.open_review(first).status() == 200
+    expect total(program) == "null"
+    expect organizer().get(program).json_at("held_by") == `["under_review"]`
+    expect rink.close_review(first, "2A").json_at("points") == "3.63"
+    expect total(program) == "13.23"
+
+    // And back again, which takes the later jump's points away.
+    expect rink.open_review(first).status() == 200
+    expect rink.close_review(first, "3A").status() == 200
+    expect total(program) == "8.80"
+  })
+}
+
+test "only the caller reviews, and a call changes only in a review" {
+  with_server(() => {
+    rink = open_rink()
+    jump = rink.confirm(rink.add_program(), "3A")
+    expect refusal(rink.close_review(jump, "2A")) == "409 not_under_review"
+    expect refusal(rink.caller.client.delete(jump)) == "409 not_under_review"
+
+    expect rink.open_review(jump).status() == 200
+    for client in [organizer(), rink.judges[0].client] {
+      expect client.post("{jump}/review", "").status() == 403
+      expect client.post("{jump}/review/close", code_json("2A")).status() == 403
+      expect client.delete(jump).status() == 403
+    }
+
+    expect refusal(rink.close_review(jump, "5A")) == "400 unknown_code"
+    expect rink.judges[0].grade(jump, 1).json_at("is_under_review") == "true"
+  })
+}
+
+test "a struck element neither holds the total nor counts toward a cap" {
+  with_server(() => {
+    rink = open_rink()
+    program = rink.add_program()
+    (mistake, jump) = (rink.confirm(program, "3A"), rink.confirm(program, "3A"))
+    rink.grade(jump, [0, 0, 0])
+    rink.finish(program)
+    expect rink.open_review(mistake).status() == 200
+    expect rink.caller.client.delete(mistake).status() == 204
+    expect total(program) == "8.00"
+    expect rink.judges[0].grade(mistake, 1).status() == 404
+
+    // The other jump still uses the values, until it's renamed.
+    corrected = values_json(:jump, 9, 0.8)
+    expect rink.set_values("3A", corrected).status() == 409
+    expect rink.open_review(jump).status() == 200
+    expect rink.close_review(jump, "2A").status() == 200
+    expect rink.set_values("3A", corrected).status() == 200
   })
 }

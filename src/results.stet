@@ -43,11 +43,12 @@ pub fn score_of(elements: [Element], at: Size) -> Score? {
 }
 
 // A reason that a skater has no total yet.
-pub type Hold = unfinished | missing_grades
+pub type Hold = unfinished | under_review | missing_grades
 
 pub fn holds_on(program: Program) -> List<Hold> {
   var holds = List<Hold>()
   if not program.is_finished { holds.push(:unfinished) }
+  if program.elements.any(element => element.is_under_review) { holds.push(:under_review) }
   if program.elements.any(element => element.ballot.is_sealed()) { holds.push(:missing_grades) }
   holds
 }
@@ -55,7 +56,10 @@ pub fn holds_on(program: Program) -> List<Hold> {
 pub fn total_of(program: Program) -> Points? {
   spec all = program.elements
   claim (result is not none)
-    == (program.is_finished and every element in all { not element.ballot.is_sealed() })
+    == (program.is_finished and every element in all {
+      not element.is_under_review and not element.ballot.is_sealed()
+    })
+
   claim if result is some(sum) {
     sum.units == range_list(0, all.size).sum(at => score_of(all, at)?.points.units else 0)
   }

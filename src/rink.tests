@@ -81,3 +81,12 @@ pub fn Person.grade(self, element: Str, grade: Int) -> Reply {
 pub fn Rink.grade(self, element: Str, grades: [Int]) {
   for seat, grade in grades { expect @judges[seat].grade(element, grade).status() == 200 }
 }
+
+pub fn Rink.open_review(self, element: Str) -> Reply { @caller.client.post("{element}/review", "") }
+
+pub fn Rink.close_review(self, element: Str, code: Str) -> Reply {
+  @caller.client.post("{element}/review/close", code_json(code))
+}
+
+// The total as JSON, which is "null" while it's held.
+pub fn total(program: Str) -> Text { organizer().get(program).json_at("total") }

@@ -12,6 +12,7 @@ pub data Line {
   position: Int,
   code: Text,
   base_value: Points,
+  is_under_review: Bool,
   is_over_cap: Bool,
   waiting_for: List<Text>,
   own_grade: Grade?,
@@ -35,6 +36,7 @@ pub fn line_of(program: Program, at: Size, reader: Reader) -> Line {
     position: at + 1,
     code: element.call.code,
     base_value: element.call.values.base_value,
+    is_under_review: element.is_under_review,
     is_over_cap: is_over_cap(program.elements, at),
     waiting_for: element.ballot.waiting_for(),
     own_grade: element.ballot.own_grade(reader),

@@ -110,6 +110,13 @@ pub State is saved_state.Stored {
 
     tx.guard_rule("the organizer adds a program, and only the caller calls it", called_by_caller)
 
+    only_in_review = programs.all_changes(before.programs, (_, was, now) => match (was, now) {
+      (some(earlier), some(program)) => program.keeps_settled_calls(earlier)
+      _ => true
+    })
+
+    tx.guard_rule("only a review renames or strikes an element", only_in_review)
+
     graded_by_author = programs.all_changes(before.programs, (_, was, now) => match (was, now) {
       (some(earlier), some(program)) => program.grades_may_follow(earlier, tx.user_id)
       _ => true
