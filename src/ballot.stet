@@ -92,6 +92,26 @@ pub fn Ballot.give(edit self, author: Reader, grade: Grade) {
   @seats[at].grade = grade
 }
 
+// If the grades are still sealed, this gives the absent judge's seat to the substitute, and
+// withdraws any grade in it unseen. Unsealed grades stand.
+pub fn Ballot.replace_judge(edit self, absent: Str, substitute: Str) {
+  require not @is_sealed() or not @judges().has(substitute)
+
+  claim @is_sealed() == (old self).is_sealed()
+  claim @seats.size == (old @seats).size
+  claim every i in 0..@seats.size {
+    if (old self).is_sealed() and (old @seats)[i].judge == absent {
+      @seats[i].judge == substitute and @seats[i].grade is none
+    } else {
+      @seats[i] == (old @seats)[i]
+    }
+  }
+
+  if not @is_sealed() { return }
+  at = @seats.find_where(seat => seat.judge == absent) else return
+  @seats[at] = Seat { judge: substitute }
+}
+
 pub fn Ballot.is_blank(self) -> Bool { @seats.all(seat => seat.grade is none) }
 
 // Whether `user_id` may turn `earlier` into this ballot. It's for the store's rules.

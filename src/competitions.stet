@@ -12,6 +12,7 @@ pub fn add_routes(edit router: http.Router<Text>) {
   router.write("POST /competitions", create)
   router.read("GET /competitions", list)
   router.read("GET /competitions/:competition", show)
+  router.write("POST /competitions/:competition/replacements", replace_official)
 }
 
 data Assigned is Json { id: Text, name: Text }
@@ -71,4 +72,48 @@ fn show(user: SignedIn<Text>, request: Request, competition: Str) -> Competition
   database.read(request, state => {
     view(state, competition, access.enter(state, user, competition).competition)
   })
+}
+
+data Replacement is Json { absent: Text, substitute: Text }
+
+// Replaces a judge or the technical caller.
+fn replace_official(
+  organizer: Staff<Text>,
+  request: Request,
+  competition: Str,
+  sent: Replacement,
+) -> Response {
+  Replacement { absent, substitute } = sent
+  database.write(request, organizer, (state, tx) => {
+    var row = error.found(state.competitions.get(competition))
+    if not row.has_official(absent) {
+      fail error.conflict("The absent official has no role here.", code: "not_assigned")
+    }
+
+    check_assignable(state, substitute)
+    if row.has_official(substitute) {
+      fail error.conflict("The substitute already has a role here.", code: "already_assigned")
+    }
+
+    if row.judges.find(absent) is some(seat) {
+      row.judges[seat] = substitute
+      hand_over_grading(edit state, competition, sent)
+    } else {
+      row.caller = substitute
+    }
+
+    state.competitions.put(competition, row)
+    tx.withhold_stored_responses(absent)
+    http.json_of(200, view(state, competition, row))
+  })
+}
+
+fn hand_over_grading(edit state: State, competition: Str, replacement: Replacement) {
+  for id in state.programs.all_with_key(it => it.competition, competition).keys() {
+    var program = state.programs.get(id) else panic("the index has just listed it")
+    if not program.is_missing_grades() { continue }
+
+    program.replace_judge(replacement.absent, replacement.substitute)
+    state.programs.put(id, program)
+  }
 }

@@ -67,6 +67,14 @@ pub fn Program.strike(edit self, element_id: Str) {
   _ = @elements.remove(at)
 }
 
+pub fn Program.is_missing_grades(self) -> Bool {
+  @elements.any(element => element.ballot.is_sealed())
+}
+
+pub fn Program.replace_judge(edit self, absent: Str, substitute: Str) {
+  for edit element in @elements { element.ballot.replace_judge(absent, substitute) }
+}
+
 // Whether every element of `earlier` that wasn't under review is still here, with the same call.
 pub fn Program.keeps_settled_calls(self, earlier: Program) -> Bool {
   earlier.elements.all(was => {

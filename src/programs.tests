@@ -1,6 +1,8 @@
 import server/scenarios
 import server/two_worlds
-import ./rink { code_json, open_rink, organizer, refusal, total, values_json, with_server }
+import ./rink {
+  add_official, code_json, open_rink, organizer, refusal, total, values_json, with_server,
+}
 
 with scenarios
 
@@ -116,6 +118,8 @@ test "nobody else can tell which grade a judge gave" {
       () => author.grade(jump, -4),
       () => author.grade(jump, 5),
     )
+
+    expect rink.replace(rink.judges[1], add_official("sue")).status() == 200
   })
 }
 

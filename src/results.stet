@@ -49,7 +49,7 @@ pub fn holds_on(program: Program) -> List<Hold> {
   var holds = List<Hold>()
   if not program.is_finished { holds.push(:unfinished) }
   if program.elements.any(element => element.is_under_review) { holds.push(:under_review) }
-  if program.elements.any(element => element.ballot.is_sealed()) { holds.push(:missing_grades) }
+  if program.is_missing_grades() { holds.push(:missing_grades) }
   holds
 }
 

@@ -90,3 +90,8 @@ pub fn Rink.close_review(self, element: Str, code: Str) -> Reply {
 
 // The total as JSON, which is "null" while it's held.
 pub fn total(program: Str) -> Text { organizer().get(program).json_at("total") }
+
+pub fn Rink.replace(self, absent: Person, substitute: Person) -> Reply {
+  body = json.object().put("absent", absent.id).put("substitute", substitute.id).finish()
+  organizer().post("{@path}/replacements", body)
+}

@@ -27,6 +27,8 @@ pub OfficialIndexes is store.Indexes<Text, Official> {
 // `caller` is the id of the technical caller.
 pub data Competition { name: Name, caller: Text, judges: Panel } where not judges.has(caller)
 
+pub fn Competition.has_official(self, id: Str) -> Bool { @caller == id or @judges.has(id) }
+
 pub data CompetitionIndexes { official: store.Index<Text> }
 
 pub CompetitionIndexes is store.Indexes<Text, Competition> {
@@ -128,6 +130,16 @@ pub State is saved_state.Stored {
       now is not some(program) or after.has_current_panel(program)
     })
 
-    tx.guard_rule("a sealed element waits for the competition's whole panel", whole_panel)
+    panel_passed_on = competitions.all_changes(before.competitions, (id, _, _) => {
+      programs
+        .all_with_key(it => it.competition, id)
+        .values()
+        .all(program => after.has_current_panel(program))
+    })
+
+    tx.guard_rule(
+      "a sealed element waits for the competition's whole panel",
+      whole_panel and panel_passed_on,
+    )
   }
 }

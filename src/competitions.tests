@@ -1,0 +1,64 @@
+import server/scenarios
+import ./rink { add_official, code_json, open_rink, organizer, refusal, total, with_server }
+
+with scenarios
+
+test "a substitute grades whatever is still sealed, and unsealed grades stand" {
+  with_server(() => {
+    (rink, substitute) = (open_rink(), add_official("sue"))
+    program = rink.add_program()
+    (done, begun) = (rink.confirm(program, "3A"), rink.confirm(program, "CSp"))
+    rink.grade(done, [1, 2, 3])
+    rink.grade(begun, [5, 1])
+    rink.finish(program)
+
+    absent = rink.judges[0]
+    expect rink.replace(absent, substitute).text_at("judges.0.name") == "sue"
+    expect absent.grade(begun, 5).status() == 404 and absent.client.get(program).status() == 404
+    expect refusal(substitute.grade(done, 1)) == "409 unsealed"
+
+    // The absent judge's sealed grade is neither counted nor passed on.
+    expect rink.judges[2].grade(begun, 2).json_at("grades") == "null"
+    expect substitute.client.get(program).json_at("elements.1.own_grade") == "null"
+    expect total(program) == "null"
+    expect substitute.grade(begun, -1).json_at("points") == "2.20"
+    expect total(program) == "11.80"
+    expect organizer().get(program).text_at("elements.0.grades.0.judge") == absent.id
+  })
+}
+
+test "a judge who comes back in another seat has to grade again" {
+  with_server(() => {
+    (rink, substitute) = (open_rink(), add_official("sue"))
+    jump = rink.confirm(rink.add_program(), "3A")
+    rink.grade(jump, [4])
+    expect rink.replace(rink.judges[0], substitute).status() == 200
+    expect rink.replace(rink.judges[1], rink.judges[0]).status() == 200
+    expect substitute.grade(jump, 1).status() == 200
+    expect rink.judges[2].grade(jump, 1).text_at("waiting_for.0") == rink.judges[0].id
+  })
+}
+
+test "a substitute caller takes over an open review" {
+  with_server(() => {
+    (rink, substitute) = (open_rink(), add_official("sue"))
+    jump = rink.confirm(rink.add_program(), "3A")
+    expect rink.open_review(jump).status() == 200
+    expect rink.replace(rink.caller, substitute).text_at("caller.name") == "sue"
+    expect rink.close_review(jump, "2A").status() == 404
+    expect substitute.client.post("{jump}/review/close", code_json("2A")).status() == 200
+  })
+}
+
+test "nobody gets two roles by a replacement" {
+  with_server(() => {
+    (rink, spare) = (open_rink(), add_official("sue"))
+    expect refusal(rink.replace(rink.judges[0], rink.judges[1])) == "409 already_assigned"
+    expect refusal(rink.replace(rink.judges[0], rink.caller)) == "409 already_assigned"
+    expect refusal(rink.replace(rink.caller, rink.judges[0])) == "409 already_assigned"
+    expect refusal(rink.replace(spare, spare)) == "409 not_assigned"
+
+    expect organizer().delete("/officials/{spare.id}/token").status() == 204
+    expect refusal(rink.replace(rink.judges[0], spare)) == "409 revoked_official"
+  })
+}
