@@ -13,6 +13,7 @@ import ./competitions
 import ./element_types
 import ./officials
 import ./programs
+import ./secrecy
 import ./state { database, organizer_role }
 
 // A sealed grade is read or given with its author's Reader, and no code can get a Reader for anyone
