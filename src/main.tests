@@ -1,3 +1,5 @@
+import server/access_test { Customer }
+import server/request_search
 import server/scenarios { anonymous, kill, start }
 import ./rink {
   add_official, open_rink, organizer, post_competition, refusal, signed_in, values_json,
@@ -102,4 +104,45 @@ test "values that can't be scored are refused" with scenarios {
       expect rink.set_values("3T", good.replace(part, mistake)).status() == 400
     }
   })
+}
+
+// One competition, taken through every route, so that the next two tests have requests to copy.
+fn set_up_competition(name: Str) -> Customer {
+  rink = open_rink(name, panel_size: 4)
+  expect rink.set_values("StSq", values_json(:other, 3, 0.3)).status() == 200
+  program = rink.add_program("{name} skater")
+  (jump, spin) = (rink.confirm(program, "3A"), rink.confirm(program, "CSp"))
+  rink.grade(jump, [1, 2, 3, 4])
+  rink.grade(spin, [1, 2])
+  expect rink.open_review(jump).status() == 200
+  expect rink.close_review(jump, "2A").status() == 200
+  expect rink.open_review(spin).status() == 200
+  rink.finish(program)
+  expect rink.replace(rink.judges[3], add_official("{name} substitute")).status() == 200
+
+  (caller, judge, leaver) = (rink.caller.client, rink.judges[0].client, rink.judges[1])
+  Customer {
+    people: [caller, judge],
+    staff: [organizer()],
+    staff_only: [
+      "/officials/*",
+      "POST /competitions",
+      "POST /competitions/:competition/programs",
+      "/competitions/:competition/element-types/:code",
+      "/competitions/:competition/replacements",
+    ],
+    leavers: [
+      (leaver.client, organizer().new_request("DELETE", "/officials/{leaver.id}/token", "")),
+    ],
+  }
+}
+
+test "each route keeps competitions apart" with scenarios {
+  set_time_limit(5m)
+  access_test.run(with_server, set_up_competition)
+}
+
+test "no sequence of requests breaks a rule" (seed: request_search.Seed) with scenarios {
+  set_time_limit(5m)
+  request_search.run(with_server, seed, set_up_competition)
 }

@@ -1,0 +1,93 @@
+// These tests break each rule in `State.rules` on purpose. The routes never do, so nothing else
+// would notice if a rule were weakened or removed.
+import server/private_rows { read_as }
+import ./ballot { Ballot }
+import ./program { Call, Element }
+
+const spin = Values { kind: :spin, base_value: 2, grade_points: [0, 0, 0, 0, 0, 0, 0, 0, 0, 0, 0] }
+const judges: Panel = ["ann", "bo", "cy"]
+
+fn new_element(id: Str) -> Element {
+  Element { id, call: Call { code: "CSp", values: spin }, ballot: Ballot(judges) }
+}
+
+// Mia's first element is unsealed, and only Ann has graded her second.
+fn starting_state() -> State {
+  var state = State {}, done = new_element("done"), begun = new_element("begun")
+  for judge in judges { done.ballot.give(read_as(judge), 1) }
+  begun.ballot.give(read_as("ann"), 1)
+  state.officials.put("ann", Official { name: "Ann", token_hash: "first" })
+  state.competitions.put("cup", Competition { name: "Cup", caller: "tc", judges })
+  state.element_types.put(("cup", "CSp"), spin)
+  state.programs.put("mia", Program { competition: "cup", skater: "Mia", elements: [done, begun] })
+  state
+}
+
+// Returns those who may make this edit.
+fn allowed(make_edit: fn(edit State)) -> List<Text> {
+  before = starting_state()
+  var after = copy before, users = List<Text>()
+  make_edit(edit after)
+  for user in ["organizer", "tc", "ann", "bo"] {
+    role = if user == "organizer" { organizer_role } else { 0 }
+    var tx = saved_state.fake_tx(user, Moment.epoch(), role)
+    saved_state.run_rules(before, after, edit tx)
+    if tx.broken_rule is none { users.push(user) }
+  }
+
+  users
+}
+
+fn allowed_on_program(make_edit: fn(edit Program)) -> List<Text> {
+  allowed(state => { expect state.programs.update("mia", make_edit) })
+}
+
+test "the organizer adds and revokes officials, who renew their own tokens" {
+  renewed = Official { name: "Ann", token_hash: "second" }
+  expect allowed(state => state.officials.put("di", renewed)) == ["organizer"]
+  expect allowed(state => state.officials.put("ann", renewed)) == ["ann"]
+  expect allowed(state => state.officials.put("ann", Official { ..renewed, token_hash: none }))
+    == ["organizer"]
+  expect allowed(state => state.officials.remove("ann")).is_empty()
+}
+
+test "only the organizer assigns officials and supplies values, which are fixed once used" {
+  recalled = Competition { name: "Cup", caller: "di", judges }
+  expect allowed(state => state.competitions.put("cup", recalled)) == ["organizer"]
+  expect allowed(state => state.element_types.put(("cup", "SSp"), spin)) == ["organizer"]
+  expect allowed(state => state.element_types.put(("cup", "CSp"), Values { ..spin, base_value: 9 }))
+    .is_empty()
+}
+
+test "the organizer adds a program, and only the caller calls it" {
+  expect allowed(state => state.programs.put("zoe", Program { competition: "cup", skater: "Zoe" }))
+    == ["organizer"]
+  expect allowed(state => state.programs.remove("mia")).is_empty()
+  expect allowed_on_program(program => program.confirm(new_element("next"), none)) == ["tc"]
+  expect allowed_on_program(program => program.elements[0].is_under_review = true) == ["tc"]
+  expect allowed_on_program(program => program.is_finished = true) == ["tc"]
+}
+
+test "only a review renames or strikes an element" {
+  expect allowed_on_program(program => program.elements[0].call.code = "SSp").is_empty()
+  expect allowed_on_program(program => program.elements.truncate(1)).is_empty()
+}
+
+test "only its author changes a grade, and only while it's sealed" {
+  expect allowed_on_program(program => program.elements[1].ballot.give(read_as("bo"), 2)) == ["bo"]
+  expect allowed_on_program(program => program.elements[1].ballot = Ballot(judges)) == ["ann"]
+  expect allowed_on_program(program => program.elements[0].ballot = Ballot(judges)).is_empty()
+  expect allowed_on_program(
+    program => program.confirm(Element { ..program.elements[0], id: "next" }, none)
+  ).is_empty()
+}
+
+test "a sealed element waits for the competition's whole panel" {
+  replaced = Competition { name: "Cup", caller: "tc", judges: ["di", "bo", "cy"] }
+  expect allowed(state => state.competitions.put("cup", replaced)).is_empty()
+  expect allowed_on_program(program => program.replace_judge("ann", "di")).is_empty()
+  expect allowed(state => {
+    state.competitions.put("cup", replaced)
+    expect state.programs.update("mia", program => program.replace_judge("ann", "di"))
+  }) == ["organizer"]
+}
