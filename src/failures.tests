@@ -1,0 +1,79 @@
+// Officials who act at the same moment, and a server that fails while they do. `simulate` runs each
+// scene many times. With `only: []`, just the order of the server's tasks changes.
+import tasks
+import server/scenarios { Reply }
+import ./rink { add_official, code_json, open_rink, organizer, Rink, total, with_server }
+
+with scenarios
+
+test "no grade is lost when the judges grade during a rename" {
+  with_server(() => {
+    rink = open_rink()
+    program = rink.add_program()
+    jump = rink.confirm(program, "3A")
+    rink.finish(program)
+    expect rink.open_review(jump).status() == 200
+
+    replies = simulate(only: [], () => tasks.map_index(4, i => {
+      if i == 3 { rink.close_review(jump, "2A") } else { rink.judges[i].grade(jump, i + 1) }
+    }))
+
+    expect replies.all(reply => reply.status() == 200)
+    expect total(program) == "3.96"
+  })
+}
+
+test "a judge's last grade either beats their replacement or doesn't count" {
+  with_server(() => {
+    (rink, substitute) = (open_rink(), add_official("sue"))
+    program = rink.add_program()
+    jump = rink.confirm(program, "3A")
+    rink.grade(jump, [0, 4])
+    rink.finish(program)
+
+    late = rink.judges[2]
+    replies = simulate(only: [], () => tasks.map_index(2, i => {
+      if i == 0 { late.grade(jump, 1) } else { rink.replace(late, substitute) }
+    }))
+
+    expect replies[1].status() == 200
+    if replies[0].status() == 200 {
+      expect substitute.grade(jump, 2).status() == 409 and total(program) == "8.80"
+    } else {
+      expect replies[0].status() == 404 and total(program) == "null"
+      expect substitute.grade(jump, 2).status() == 200 and total(program) == "9.60"
+    }
+  })
+}
+
+// The three judges grade the jump while the caller confirms a spin.
+fn act(rink: Rink, program: Str, jump: Str, actor: Int) -> Reply {
+  if actor < 3 { return rink.judges[actor].grade(jump, actor) }
+  caller = rink.caller.client.with_header("idempotency-key", "second-element")
+  caller.post("{program}/elements", code_json("CSp"))
+}
+
+test "whatever fails, what's acknowledged is kept, and a retry doesn't add an element twice" {
+  set_time_limit(5m)
+  with_server(() => {
+    rink = open_rink()
+    program = rink.add_program()
+    jump = rink.confirm(program, "3A")
+    replies = simulate(() => tasks.map_index(4, actor => act(rink, program, jump, actor)))
+
+    for seat, judge in rink.judges {
+      if replies[seat].end is :status(200) {
+        expect judge.client.get(program).int_at("elements.0.own_grade") == seat
+      }
+    }
+
+    if replies[3].end is :status(201) {
+      expect organizer().get(program).text_at("elements.1.id") == replies[3].text_at("id")
+    }
+
+    retries = tasks.map_index(4, actor => act(rink, program, jump, actor).status())
+    expect retries == [200, 200, 200, 201]
+    sheet = organizer().get(program)
+    expect sheet.int_at("elements.size") == 2 and sheet.json_at("elements.0.points") == "8.80"
+  })
+}
