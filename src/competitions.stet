@@ -12,7 +12,11 @@ pub fn add_routes(edit router: http.Router<Text>) {
   router.write("POST /competitions", create)
   router.read("GET /competitions", list)
   router.read("GET /competitions/:competition", show)
-  router.write("POST /competitions/:competition/replacements", replace_official)
+
+  // This may rewrite every program in the competition, which has to be done in one change.
+  router.with(http.Options { cpu: 5s }, group => {
+    group.write("POST /competitions/:competition/replacements", replace_official)
+  })
 }
 
 data Assigned is Json { id: Text, name: Text }

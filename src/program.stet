@@ -72,6 +72,7 @@ pub fn Program.is_missing_grades(self) -> Bool {
 }
 
 pub fn Program.replace_judge(edit self, absent: Str, substitute: Str) {
+  // allow(slow-guard): It looks at 15 seats at most.
   for edit element in @elements { element.ballot.replace_judge(absent, substitute) }
 }
 

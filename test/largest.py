@@ -1,0 +1,97 @@
+#!/usr/bin/env python3
+"""Runs the built server with the largest competition that its limits allow, and kills it."""
+import http.client
+import json
+import os
+import subprocess
+import threading
+import time
+from concurrent.futures import ThreadPoolExecutor
+
+JUDGES, PROGRAMS, ELEMENTS = 15, 500, 50
+ORGANIZER = "the-organizer-token-for-this-script"
+local = threading.local()
+
+
+def start():
+    settings = {**os.environ, "ORGANIZER_TOKEN": ORGANIZER}
+    with open("server.log", "a") as log:
+        server = subprocess.Popen(
+            [os.environ["PROGRAM"]], env=settings, stdout=subprocess.PIPE, stderr=log
+        )
+    assert server.stdout.readline(), "the server didn't start"
+    local.connection = None
+    return server
+
+
+def call(token, method, path, body=None, status=200):
+    if getattr(local, "connection", None) is None:
+        local.connection = http.client.HTTPConnection("127.0.0.1", os.environ["PORT"], timeout=60)
+    headers = {"authorization": f"Bearer {token}", "content-type": "application/json"}
+    local.connection.request(method, path, body and json.dumps(body), headers)
+    reply = local.connection.getresponse()
+    text = reply.read()
+    assert reply.status == status, (method, path, reply.status, text)
+    return json.loads(text)
+
+
+def timed(name, work):
+    began = time.monotonic()
+    result = work()
+    print(f"{name}: {time.monotonic() - began:.2f} s")
+    return result
+
+
+def in_parallel(work, items):
+    with ThreadPoolExecutor(16) as pool:
+        return list(pool.map(work, items))
+
+
+server = start()
+try:
+    caller, substitute, *judges = [
+        call(ORGANIZER, "POST", "/officials", {"name": "é" * 200}, 201) for _ in range(JUDGES + 2)
+    ]
+    panel = {"name": "Worlds", "caller": caller["id"], "judges": [judge["id"] for judge in judges]}
+    competition = "/competitions/" + call(ORGANIZER, "POST", "/competitions", panel, 201)["id"]
+    code = "4" * 64
+    points = [200 * grade for grade in range(-5, 6)]
+    values = {"kind": "jump", "base_value": 1000, "grade_points": points, "cap": ELEMENTS - 1}
+    call(ORGANIZER, "PUT", f"{competition}/element-types/{code}", values)
+
+    def skate(number):
+        new = call(ORGANIZER, "POST", f"{competition}/programs", {"skater": f"{number}"}, 201)
+        program = "/programs/" + new["id"]
+        for _ in range(ELEMENTS):
+            call(caller["token"], "POST", f"{program}/elements", {"code": code}, 201)
+        call(caller["token"], "POST", f"{program}/finish")
+        return program
+
+    programs = timed("call every element", lambda: in_parallel(skate, range(PROGRAMS)))
+    call(ORGANIZER, "POST", f"{competition}/programs", {"skater": "one too many"}, 409)
+
+    # Every element is still sealed, so this rewrites them all in one change.
+    replacement = {"absent": judges[0]["id"], "substitute": substitute["id"]}
+    path = f"{competition}/replacements"
+    timed("replace a judge", lambda: call(ORGANIZER, "POST", path, replacement))
+    judges[0] = substitute
+
+    def grade_all(judge):
+        for element in call(judge["token"], "GET", programs[0])["elements"]:
+            path = f"{programs[0]}/elements/{element['id']}/grade"
+            call(judge["token"], "PUT", path, {"grade": 5})
+
+    timed("grade a program", lambda: in_parallel(grade_all, judges))
+
+    server.kill()
+    server.wait()
+    server = timed("restart", start)
+    assert call(ORGANIZER, "GET", programs[0])["total"] == 2000 * (ELEMENTS - 1)
+    path = f"{competition}/programs?limit=200"
+    page = timed("list programs", lambda: call(ORGANIZER, "GET", path))
+    assert sum(program["total"] is not None for program in page["items"]) == 1
+
+    server.terminate()
+    assert server.wait(30) == 0, "the server didn't stop cleanly"
+finally:
+    server.kill()
