@@ -24,3 +24,27 @@ SPEC.md is silent on these. Each has the answer that the service gives today.
 6. Only a competition's technical caller confirms and reviews its elements, and only the organizer
    sets its panel and its values.
 7. A call or a grade that the service has acknowledged survives a crash.
+
+## Other rules
+- There's one organizer, who runs every competition. To an official with no role in a competition,
+  it doesn't exist, and there's no public scoreboard.
+- The organizer sees an official's first token, so a judge should renew theirs before grading. The
+  organizer can't issue another, so someone who loses theirs is added anew and substituted.
+- A panel has 3 to 15 judges, and its size doesn't change. The caller can't also be a judge.
+- A judge may change their grade until the panel's last one is in. Then every grade is shown, with its
+  judge, to the organizer and the competition's officials.
+- Grades are turned into points before they're averaged. Each element's mean is rounded to
+  hundredths, with halves going away from zero, and the total isn't rounded again.
+- A substitute grades every element that's still sealed. The absent judge's grades for those are
+  withdrawn unseen, even if they come back later. Their unsealed grades stand.
+- Revoking a token doesn't take a judge off a panel. Elements wait for them until they're replaced.
+- Judges may grade an element that's under review. Its points, and those of later jumps, follow the
+  calls as they stand, so they're provisional until there's a total.
+- A jump beyond the cap still has to be graded, since a review may bring it back.
+- The caller may open a review or add a missed element after finishing a program. Its total is then
+  held again. A finished program with no elements totals 0.
+- A code's values can be corrected only while no element in that competition has that code.
+- Values have two decimal places. A base value is 0 to 1,000, and a grade's points are within 1,000
+  of zero and never fall as the grade rises.
+- A competition has at most 500 programs, and a program at most 50 elements. A name has at most 200
+  characters, and a code 64 ASCII characters with no spaces.
