@@ -40,6 +40,7 @@ SPEC.md is silent on these. Each has the answer that the service gives today.
 - Revoking a token doesn't take a judge off a panel. Elements wait for them until they're replaced.
 - Judges may grade an element that's under review. Its points, and those of later jumps, follow the
   calls as they stand, so they're provisional until there's a total.
+- A struck element is removed with its grades. It no longer counts toward a cap or holds the total.
 - A jump beyond the cap still has to be graded, since a review may bring it back.
 - The caller may open a review or add a missed element after finishing a program. Its total is then
   held again. A finished program with no elements totals 0.

@@ -82,8 +82,7 @@ and that competition's caller and judges.
   sheet, or to the total, while that element is sealed. It's sealed until every judge on it has
   graded, and has no mean until then.
 - An element has 3 to 15 judges, and none twice. Giving a grade changes only its author's, and
-  nothing once the grades are unsealed. Code can read or give a sealed grade only as the signed-in
-  user.
+  nothing once the grades are unsealed. No route can act as any judge but the signed-in user.
 - Replacing a judge on an element withdraws only that judge's sealed grade, and never unseals it.
 - The mean leaves out one highest and one lowest value, is rounded to the nearest hundredth, and lies
   between the second lowest and the second highest. An element earns its base value plus that mean.
