@@ -1,85 +1,177 @@
 // Runs generated steps on the server and on a plain model, and compares their score sheets. The
 // model is written from SPEC.md and NOTES.md, and calls none of the server's code.
+import json
 import server/scenarios { Reply, kill, start }
 import ./rink { add_official, open_rink, organizer, Person, Rink, with_server }
 
-// The values that `open_rink` supplies, in hundredths. A grade of n is worth n steps.
-table Move | code: Str | base: Int | step: Int | cap: Int? {
-  triple   | "3A"      | 800       | 80        | 1
-  double   | "2A"      | 330       | 33        | 2
-  spin     | "CSp"     | 200       | 20        | none
+// Values are in hundredths.
+table Move | code: Str | kind: Str | base: Int | cap: Int? {
+  triple   | "3A"      | "jump"    | 800       | 1
+  double   | "2A"      | "jump"    | 330       | 2
+  single   | "1A"      | "jump"    | 110       | none
+  spin     | "CSp"     | "spin"    | 200       | none
 }
 
-const panel_size = 4
-type Seat = Int where 0 <= it < panel_size
-type Mark = Int where -5 <= it <= 5
+// The points for each grade from -5 to +5. They're unevenly spaced, so that averaging the grades
+// first would give another answer. A bad single earns less than nothing.
+table scale(move: Move) -> [Int; 11] {
+  :triple => [-400, -333, -240, -161, -80, 0, 7, 160, 251, 320, 599]
+  :double => [-165, -165, -99, -50, -1, 0, 33, 33, 100, 131, 132]
+  :single => [-500, -301, -200, -111, -110, -3, 0, 1, 2, 44, 55]
+  :spin   => [-100, -81, -60, -45, -20, 5, 20, 47, 60, 88, 101]
+}
 
-// Picks an element, counting round from the first.
+fn decimal(hundredths: Int) -> Text { (F64(hundredths) / 100.0).to_fixed(2) }
+
+fn Move.values_json(self) -> Text {
+  points = scale(self).map(value => decimal(value)).join(",")
+  cap = if @cap is some(limit) { ",\"cap\":{limit}" } else { "" }
+  "\{\"kind\":\"{@kind}\",\"base_value\":{decimal(@base)},\"grade_points\":[{points}]{cap}}"
+}
+
+const largest_panel = 15
+type PanelSize = Int where 3 <= it <= largest_panel
+type Mark = Int where -5 <= it <= 5
+type Marks = [Mark; largest_panel]
+
+// These pick a judge and an element, counting round from the first.
+type Seat = Int where 0 <= it < largest_panel
 type Pick = Int where 0 <= it <= 3
 
+// A step is about the program of whoever is on the ice, until `switch_skater` turns to the other.
 type Step =
   | confirm(Move)
+  | confirm_at(Pick, Move)
   | grade(Pick, Seat, Mark)
-  | grade_all(Pick, [Mark; panel_size])
+  | grade_all(Pick, Marks)
+  | grade_all_but(Pick, Seat, Marks)
   | review(Pick)
   | rename(Pick, Move)
   | strike(Pick)
   | replace(Seat)
+  | replace_caller
   | finish
+  | switch_skater
   | crash
 
 type Steps = List<Step> where it.size <= 20
 
 // `marks` are by judge.
-data Skated { path: Text, move: Move, marks: Map<Text, Int> = Map(), is_reviewed: Bool = false }
+data Skated { id: Text, move: Move, marks: Map<Text, Int> = Map(), is_reviewed: Bool = false }
 
-data Model { rink: Rink, program: Text, skated: List<Skated> = [], is_finished: Bool = false }
+data Routine { path: Text, skated: List<Skated> = [], is_finished: Bool = false }
+
+fn Routine.path_of(self, at: Int) -> Text { "{@path}/elements/{@skated[at].id}" }
+
+// `bench` has the officials who were replaced.
+data Model { rink: Rink, routines: [Routine; 2], on_ice: Int = 0, bench: List<Person> = [] }
+
+fn Model.new(panel_size: PanelSize) -> Model {
+  rink = open_rink(panel_size: panel_size)
+  for move in Move.all {
+    expect rink.set_values(move.code, move.values_json()).status() == 200
+  }
+
+  routines = [Routine { path: rink.add_program("Mia") }, Routine { path: rink.add_program("Zoe") }]
+  Model { rink, routines }
+}
+
+fn Model.confirm(edit self, move: Move, position: Int?) {
+  edit routine = @routines[@on_ice]
+  fields = json.object().put("code", move.code)
+  body = if position is some(place) {
+    fields.put("position", place).finish()
+  } else {
+    fields.finish()
+  }
+
+  reply = @rink.caller.client.post("{routine.path}/elements", body)
+  expect reply.status() == 201
+
+  at = (position else routine.skated.size + 1) - 1
+  routine.skated.insert(at, Skated { id: reply.text_at("id"), move })
+  @check_line(reply, "", @routines[@on_ice], at, @rink.caller.id)
+}
 
 fn Model.grade(edit self, at: Int, seat: Int, mark: Int) {
   judge = @rink.judges[seat]
-  edit element = @skated[at]
-  is_allowed = element.marks.size < panel_size or element.marks.get(judge.id) == mark
-  expect judge.grade(element.path, mark).status() == if is_allowed { 200 } else { 409 }
-  if is_allowed { element.marks[judge.id] = mark }
+  reply = judge.grade(@routines[@on_ice].path_of(at), mark)
+  edit element = @routines[@on_ice].skated[at]
+  is_allowed = element.marks.size < @rink.judges.size or element.marks.get(judge.id) == mark
+  expect reply.status() == if is_allowed { 200 } else { 409 }
+  if not is_allowed { return }
+
+  element.marks[judge.id] = mark
+  @check_line(reply, "", @routines[@on_ice], at, judge.id)
 }
 
-// Expects `skated` to have an element.
+fn Model.rename(edit self, at: Int, move: Move) {
+  reply = @rink.close_review(@routines[@on_ice].path_of(at), move.code)
+  edit element = @routines[@on_ice].skated[at]
+  expect reply.status() == if element.is_reviewed { 200 } else { 409 }
+  if not element.is_reviewed { return }
+
+  element.move = move
+  element.is_reviewed = false
+  @check_line(reply, "", @routines[@on_ice], at, @rink.caller.id)
+}
+
+// Returns the substitute, who's someone that left earlier if there is one. They may have had
+// another role or another seat.
+fn Model.replace(edit self, absent: Person) -> Person {
+  substitute = @bench.pop() else add_official("substitute")
+  expect @rink.replace(absent, substitute).status() == 200
+  expect absent.client.get(@routines[0].path).status() == 404
+  @bench.push(absent)
+  for edit routine in @routines {
+    for edit element in routine.skated {
+      if element.marks.size < @rink.judges.size { element.marks.retain((id, _) => id != absent.id) }
+    }
+  }
+
+  substitute
+}
+
 fn Model.take_step(edit self, step: Step) {
-  count = @skated.size
+  if @routines[@on_ice].skated.is_empty() { @confirm(:triple, none) }
+  (count, panel_size) = (@routines[@on_ice].skated.size, @rink.judges.size)
   match step {
-    :confirm(move) => @skated.push(Skated { path: @rink.confirm(@program, move.code), move })
-    :grade(pick, seat, mark) => @grade(pick % count, seat, mark)
-    :grade_all(pick, marks) => for seat, mark in marks { @grade(pick % count, seat, mark) }
+    :confirm(move) => @confirm(move, none)
+    :confirm_at(pick, move) => @confirm(move, pick % (count + 1) + 1)
+    :grade(pick, seat, mark) => @grade(pick % count, seat % panel_size, mark)
+    :grade_all(pick, marks) => for seat in 0..panel_size { @grade(pick % count, seat, marks[seat]) }
+    :grade_all_but(pick, late, marks) => for seat in 0..panel_size {
+      if seat != late % panel_size { @grade(pick % count, seat, marks[seat]) }
+    }
     :review(pick) => {
-      expect @rink.open_review(@skated[pick % count].path).status() == 200
-      @skated[pick % count].is_reviewed = true
+      reply = @rink.open_review(@routines[@on_ice].path_of(pick % count))
+      expect reply.status() == 200
+      @routines[@on_ice].skated[pick % count].is_reviewed = true
+      @check_line(reply, "", @routines[@on_ice], pick % count, @rink.caller.id)
     }
-    :rename(pick, move) => {
-      edit element = @skated[pick % count]
-      status = @rink.close_review(element.path, move.code).status()
-      expect status == if element.is_reviewed { 200 } else { 409 }
-      if element.is_reviewed { element.move = move }
-      element.is_reviewed = false
-    }
+    :rename(pick, move) => @rename(pick % count, move)
     :strike(pick) => {
-      element = @skated[pick % count]
-      status = @rink.caller.client.delete(element.path).status()
-      expect status == if element.is_reviewed { 204 } else { 409 }
-      if element.is_reviewed { _ = @skated.remove(pick % count) }
+      edit routine = @routines[@on_ice]
+      is_reviewed = routine.skated[pick % count].is_reviewed
+      status = @rink.caller.client.delete(routine.path_of(pick % count)).status()
+      expect status == if is_reviewed { 204 } else { 409 }
+      if is_reviewed { _ = routine.skated.remove(pick % count) }
     }
     :replace(seat) => {
-      (absent, substitute) = (@rink.judges[seat], add_official("substitute"))
-      expect @rink.replace(absent, substitute).status() == 200
-      for edit element in @skated {
-        if element.marks.size < panel_size { element.marks.retain((id, _) => id != absent.id) }
-      }
-
-      @rink.judges[seat] = substitute
+      substitute = @replace(@rink.judges[seat % panel_size])
+      @rink.judges[seat % panel_size] = substitute
+    }
+    :replace_caller => {
+      substitute = @replace(@rink.caller)
+      @rink.caller = substitute
     }
     :finish => {
-      @rink.finish(@program)
-      @is_finished = true
+      reply = @rink.caller.client.post("{@routines[@on_ice].path}/finish", "")
+      expect reply.status() == 200
+      @routines[@on_ice].is_finished = true
+      @check_sheet(reply, @routines[@on_ice], @rink.caller.id)
     }
+    :switch_skater => @on_ice = 1 - @on_ice
     :crash => {
       kill()
       start([])
@@ -88,16 +180,23 @@ fn Model.take_step(edit self, step: Step) {
 }
 
 // In hundredths, or none while a grade is missing.
-fn Model.points(self, at: Int) -> Int? {
-  Skated { move, marks, .. } = @skated[at]
-  if marks.size < panel_size { return none }
+fn Model.mean(self, element: Skated) -> Int? {
+  panel_size = @rink.judges.size
+  if element.marks.size < panel_size { return none }
 
-  attempts = @skated[..at + 1].count(element => element.move == move)
-  if move.cap is some(cap) and attempts > cap { return 0 }
-
-  all = marks.values()
+  all = element.marks.values().map(mark => scale(element.move)[mark + 5])
   kept = all.sum() - (try all.max()) - (try all.min())
-  move.base + try (F64(kept * move.step) / F64(panel_size - 2)).round().to_int()
+  (F64(kept) / F64(panel_size - 2)).round().to_int()
+}
+
+fn Routine.is_over_cap(self, at: Int) -> Bool {
+  move = @skated[at].move
+  move.cap is some(cap) and @skated[..at + 1].count(element => element.move == move) > cap
+}
+
+fn Model.points(self, routine: Routine, at: Int) -> Int? {
+  mean = try @mean(routine.skated[at])
+  if routine.is_over_cap(at) { 0 } else { routine.skated[at].move.base + mean }
 }
 
 fn hundredths(reply: Reply, path: Str) -> Int? {
@@ -106,50 +205,132 @@ fn hundredths(reply: Reply, path: Str) -> Int? {
   number.replace(".", "").to_int() else panic("{number} isn't a score")
 }
 
-fn Model.check_sheet(self, reader: Person) {
-  sheet = reader.client.get(@program)
-  expect sheet.int_at("elements.size") == @skated.size
+// `line` is the start of its fields' paths in the reply.
+fn Model.check_line(self, reply: Reply, line: Str, routine: Routine, at: Int, reader_id: Str) {
+  element = routine.skated[at]
+  expect reply.text_at("{line}id") == element.id
+  expect reply.int_at("{line}position") == at + 1
+  expect reply.text_at("{line}code") == element.move.code
+  expect hundredths(reply, "{line}base_value") == element.move.base
+  expect reply.json_at("{line}is_under_review") == "{element.is_reviewed}"
+  expect reply.json_at("{line}is_over_cap") == "{routine.is_over_cap(at)}"
+  expect reply.json_at("{line}own_grade").to_int() == element.marks.get(reader_id)
+  expect hundredths(reply, "{line}mean") == @mean(element)
+  expect hundredths(reply, "{line}points") == @points(routine, at)
 
-  var total = 0, is_held = not @is_finished
-  for at, element in @skated {
-    points = @points(at)
-    expect sheet.text_at("elements.{at}.code") == element.move.code
-    expect hundredths(sheet, "elements.{at}.points") == points
-    expect (sheet.json_at("elements.{at}.grades") == "null") == (points is none)
-    expect sheet.json_at("elements.{at}.own_grade").to_int() == element.marks.get(reader.id)
-    if points is some(earned) and not element.is_reviewed {
-      total += earned
-    } else {
-      is_held = true
-    }
+  if element.marks.size < @rink.judges.size {
+    late = @rink.judges.map(judge => judge.id).filter(id => not element.marks.has(id))
+    expect reply.json_at("{line}waiting_for") == json.encode(late)
+    expect reply.json_at("{line}grades") == "null"
+  } else {
+    shown = json.decode<List<Shown>>(reply.json_at("{line}grades"))
+    expect reply.json_at("{line}waiting_for") == "[]"
+    expect shown.size == element.marks.size
+    expect Map.of(shown, mark => (mark.judge, mark.grade)) == element.marks
   }
-
-  expect hundredths(sheet, "total") == if is_held { none } else { some(total) }
 }
 
-test "the server agrees with a plain model" (steps: Steps) with scenarios {
-  set_time_limit(5m)
+data Shown is json.Json { judge: Text, grade: Int }
+
+fn Model.check_total(self, reply: Reply, row: Str, routine: Routine) {
+  points = List.filled_by(routine.skated.size, at => @points(routine, at))
+  var held_by = List<Text>()
+  if not routine.is_finished { held_by.push("unfinished") }
+  if routine.skated.any(element => element.is_reviewed) { held_by.push("under_review") }
+  if points.any(earned => earned is none) { held_by.push("missing_grades") }
+
+  expect reply.json_at("{row}held_by") == json.encode(held_by)
+  expect hundredths(reply, "{row}total")
+    == if held_by.is_empty() { some(points.filter_map(earned => earned).sum()) } else { none }
+}
+
+fn Model.check_sheet(self, sheet: Reply, routine: Routine, reader_id: Str) {
+  expect sheet.int_at("elements.size") == routine.skated.size
+  for at in 0..routine.skated.size { @check_line(sheet, "elements.{at}.", routine, at, reader_id) }
+  @check_total(sheet, "", routine)
+}
+
+// Compares both skaters' sheets, and their rows in the list.
+fn Model.check(self, reader: Person) {
+  listed = reader.client.get("{@rink.path}/programs")
+  expect listed.int_at("items.size") == 2
+  for row, routine in @routines {
+    @check_sheet(reader.client.get(routine.path), routine, reader.id)
+    @check_total(listed, "items.{row}.", routine)
+  }
+}
+
+// Grades what's left and ends the reviews, so that each run ends by comparing a total.
+fn Model.settle(edit self) {
+  @take_step(:finish)
+  for at in 0..@routines[@on_ice].skated.size {
+    element = @routines[@on_ice].skated[at]
+    for seat in 0..@rink.judges.size {
+      if not element.marks.has(@rink.judges[seat].id) { @grade(at, seat, seat * seat % 11 - 5) }
+    }
+
+    if element.is_reviewed { @rename(at, element.move) }
+  }
+
+  expect organizer().get(@routines[@on_ice].path).json_at("total") != "null"
+}
+
+fn compare(panel_size: PanelSize, steps: [Step]) {
   with_server(() => {
-    rink = open_rink(panel_size: panel_size)
-    var model = Model { rink, program: rink.add_program() }
-    for step in steps {
-      if model.skated.is_empty() { model.take_step(:confirm(:triple)) }
+    var model = Model(panel_size)
+    for turn, step in steps {
       model.take_step(step)
-      model.check_sheet(model.rink.judges[0])
+      model.check(model.rink.judges[turn % panel_size])
     }
 
-    // Settle everything, so that each run ends by comparing a total.
-    for at in 0..model.skated.size {
-      for seat in 0..panel_size { model.grade(at, seat, seat * seat - 4) }
-      if model.skated[at].is_reviewed {
-        expect model.rink.close_review(model.skated[at].path, model.skated[at].move.code).status()
-          == 200
-        model.skated[at].is_reviewed = false
-      }
+    for skater in 0..2 {
+      model.on_ice = skater
+      model.settle()
     }
 
-    model.take_step(:finish)
-    model.check_sheet(model.rink.caller)
-    expect organizer().get(model.program).json_at("total") != "null"
+    model.check(model.rink.caller)
+    model.check(Person { id: "organizer", client: organizer() })
   })
+}
+
+test "the server agrees with a plain model" (panel_size: PanelSize, steps: Steps) with scenarios {
+  set_time_limit(5m)
+  compare(panel_size, steps)
+}
+
+// Generated runs seldom put these steps together.
+test "it agrees on an eventful competition, with a panel of each size" with scenarios {
+  set_time_limit(5m)
+  mixed: Marks = [5, -5, 1, 2, -3, 4, 4, 0, -1, 3, -2, 1, -4, 2, 5]
+  poor: Marks = [-5, -4, -5, -3, -1, -5, -2, -4, -5, -3, -5, 0, -4, -4, -2]
+  steps: List<Step> = [
+    // A missed triple goes in front of a graded one, which loses its points.
+    :grade_all(0, mixed),
+    :confirm_at(0, :triple),
+    :grade_all_but(0, 2, poor),
+    :finish,
+
+    // Zoe's triple doesn't count toward Mia's cap. A judge leaves with a sealed grade for each.
+    :switch_skater,
+    :grade_all_but(0, 0, mixed),
+    :replace(1),
+    :switch_skater,
+
+    // That judge comes back as the caller, and ends a review that gives the points back.
+    :review(0),
+    :replace_caller,
+    :rename(0, :single),
+    :grade_all(0, poor),
+    :crash,
+
+    // The first caller joins the panel. Three doubles are one too many, until one is struck.
+    :replace(0),
+    :confirm(:double),
+    :confirm_at(1, :double),
+    :confirm_at(0, :double),
+    :review(2),
+    :strike(2),
+  ]
+
+  compare(each(3..=largest_panel), steps)
 }
