@@ -103,6 +103,15 @@ pub fn Program.grades_may_follow(self, earlier: Program, user_id: Str) -> Bool {
   })
 }
 
+// Whether each element that has been unsealed since `earlier` has the judges that it waited for.
+pub fn Program.unseals_in_full(self, earlier: Program) -> Bool {
+  @elements.all(element => {
+    element.ballot.is_sealed()
+      or earlier.elements.first_where(was => was.id == element.id) is some(was)
+        and element.ballot.judges() == was.ballot.judges()
+  })
+}
+
 // Whether every element that's still being graded has just these judges.
 pub fn Program.is_graded_by(self, judges: [Text]) -> Bool {
   @elements.all(element => not element.ballot.is_sealed() or element.ballot.judges() == judges)

@@ -94,6 +94,13 @@ pub State is saved_state.Stored {
     by_organizer = competitions.all_changes(before.competitions, (_, _, _) => is_organizer)
     tx.guard_rule("only the organizer assigns a competition's officials", by_organizer)
 
+    same_size = competitions.all_changes(before.competitions, (_, was, now) => match (was, now) {
+      (some(earlier), some(competition)) => competition.judges.size == earlier.judges.size
+      _ => true
+    })
+
+    tx.guard_rule("a panel's size doesn't change", same_size)
+
     set_by_organizer = element_types.all_changes(before.element_types, (_, _, _) => is_organizer)
     tx.guard_rule("only the organizer supplies values", set_by_organizer)
 
@@ -125,6 +132,14 @@ pub State is saved_state.Stored {
     })
 
     tx.guard_rule("only its author changes a grade, and only while it's sealed", graded_by_author)
+
+    // The next rule looks only at elements that are still sealed after the change.
+    unsealed_in_full = programs.all_changes(before.programs, (_, was, now) => match (was, now) {
+      (some(earlier), some(program)) => program.unseals_in_full(earlier)
+      _ => true
+    })
+
+    tx.guard_rule("an element is unsealed only by all the judges it waited for", unsealed_in_full)
 
     whole_panel = programs.all_changes(before.programs, (_, _, now) => {
       now is not some(program) or after.has_current_panel(program)

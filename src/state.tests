@@ -11,6 +11,13 @@ fn new_element(id: Str) -> Element {
   Element { id, call: Call { code: "CSp", values: spin }, ballot: Ballot(judges) }
 }
 
+// A ballot on which each of `graders` has given a 1.
+fn graded_by(seated: Panel, graders: [Str]) -> Ballot {
+  var ballot = Ballot(seated)
+  for judge in graders { ballot.give(read_as(judge), 1) }
+  ballot
+}
+
 // Mia's first element is unsealed, and only Ann has graded her second.
 fn starting_state() -> State {
   var state = State {}, done = new_element("done"), begun = new_element("begun")
@@ -24,8 +31,9 @@ fn starting_state() -> State {
 }
 
 // Returns those who may make this edit.
-fn allowed(make_edit: fn(edit State)) -> List<Text> {
-  before = starting_state()
+fn allowed(make_edit: fn(edit State)) -> List<Text> { allowed_from(starting_state(), make_edit) }
+
+fn allowed_from(before: State, make_edit: fn(edit State)) -> List<Text> {
   var after = copy before, users = List<Text>()
   make_edit(edit after)
   for user in ["organizer", "tc", "ann", "bo"] {
@@ -90,4 +98,46 @@ test "a sealed element waits for the competition's whole panel" {
     state.competitions.put("cup", replaced)
     expect state.programs.update("mia", program => program.replace_judge("ann", "di"))
   }) == ["organizer"]
+}
+
+// Gives the cup this panel, and Mia one element with this ballot.
+fn set_panel(edit state: State, seated: Panel, ballot: Ballot) {
+  state.competitions.put("cup", Competition { name: "Cup", caller: "tc", judges: seated })
+  elements = [Element { ..new_element("only"), ballot }]
+  state.programs.put("mia", Program { competition: "cup", skater: "Mia", elements })
+}
+
+const four: Panel = ["ann", "bo", "cy", "di"]
+
+fn panel_of_four(graders: [Str]) -> State {
+  var state = starting_state()
+  set_panel(edit state, four, graded_by(four, graders))
+  state
+}
+
+test "an element isn't unsealed by leaving out a judge that it's waiting for" {
+  without_di = graded_by(judges, ["ann", "bo", "cy"])
+  two_in = panel_of_four(["ann", "cy"])
+  expect allowed_from(two_in, state => set_panel(edit state, four, without_di)).is_empty()
+
+  three_in = panel_of_four(["ann", "cy", "di"])
+  all_in = graded_by(four, ["ann", "bo", "cy", "di"])
+  expect allowed_from(three_in, state => set_panel(edit state, four, all_in)) == ["bo"]
+
+  // Nor may someone take another's seat to give the last grade.
+  with_tc = graded_by(["ann", "tc", "cy", "di"], ["ann", "tc", "cy", "di"])
+  expect allowed_from(three_in, state => set_panel(edit state, four, with_tc)).is_empty()
+
+  waiting_for_di = panel_of_four(["ann", "bo", "cy"])
+  expect allowed_from(waiting_for_di, state => set_panel(edit state, four, without_di)).is_empty()
+  expect allowed_from(waiting_for_di, state => set_panel(edit state, judges, without_di)).is_empty()
+}
+
+test "a panel's size doesn't change" {
+  expect allowed_from(panel_of_four([]), state => set_panel(edit state, judges, Ballot(judges)))
+    .is_empty()
+
+  swapped: Panel = ["ann", "bo", "cy", "ed"]
+  expect allowed_from(panel_of_four([]), state => set_panel(edit state, swapped, Ballot(swapped)))
+    == ["organizer"]
 }
