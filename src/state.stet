@@ -66,6 +66,14 @@ fn State.has_current_panel(self, program: Program) -> Bool {
     and program.is_graded_by(competition.judges)
 }
 
+// Whether `rule` holds of each program that was edited, as it was and as it is.
+fn State.all_edits(self, before: State, rule: fn(Program, Program) -> Bool) -> Bool {
+  @programs.all_changes(before.programs, (_, was, now) => match (was, now) {
+    (some(earlier), some(program)) => rule(earlier, program)
+    _ => true
+  })
+}
+
 pub State is saved_state.Stored {
   // Stops a request whose token stopped working after the request began.
   fn check_caller(self, user: saved_state.AppUser, _now: Moment) {
@@ -119,25 +127,19 @@ pub State is saved_state.Stored {
 
     tx.guard_rule("the organizer adds a program, and only the caller calls it", called_by_caller)
 
-    only_in_review = programs.all_changes(before.programs, (_, was, now) => match (was, now) {
-      (some(earlier), some(program)) => program.keeps_settled_calls(earlier)
-      _ => true
-    })
+    only_in_review =
+      after.all_edits(before, (earlier, program) => program.keeps_settled_calls(earlier))
 
     tx.guard_rule("only a review renames or strikes an element", only_in_review)
 
-    graded_by_author = programs.all_changes(before.programs, (_, was, now) => match (was, now) {
-      (some(earlier), some(program)) => program.grades_may_follow(earlier, tx.user_id)
-      _ => true
-    })
+    graded_by_author =
+      after.all_edits(before, (earlier, program) => program.grades_may_follow(earlier, tx.user_id))
 
     tx.guard_rule("only its author changes a grade, and only while it's sealed", graded_by_author)
 
     // The next rule looks only at elements that are still sealed after the change.
-    unsealed_in_full = programs.all_changes(before.programs, (_, was, now) => match (was, now) {
-      (some(earlier), some(program)) => program.unseals_in_full(earlier)
-      _ => true
-    })
+    unsealed_in_full =
+      after.all_edits(before, (earlier, program) => program.unseals_in_full(earlier))
 
     tx.guard_rule("an element is unsealed only by all the judges it waited for", unsealed_in_full)
 
