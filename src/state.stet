@@ -66,6 +66,17 @@ fn State.has_current_panel(self, program: Program) -> Bool {
     and program.is_graded_by(competition.judges)
 }
 
+fn State.has_supplied_values(self, program: Program) -> Bool {
+  program.elements.all(element => {
+    @element_types.get((program.competition, element.call.code)) == element.call.values
+  })
+}
+
+// Whether `rule` holds of each program that was added or edited.
+fn State.all_saved(self, before: State, rule: fn(Program) -> Bool) -> Bool {
+  @programs.all_changes(before.programs, (_, _, now) => now is not some(program) or rule(program))
+}
+
 // Whether `rule` holds of each program that was edited, as it was and as it is.
 fn State.all_edits(self, before: State, rule: fn(Program, Program) -> Bool) -> Bool {
   @programs.all_changes(before.programs, (_, was, now) => match (was, now) {
@@ -90,10 +101,10 @@ pub State is saved_state.Stored {
     own_token = officials.all_changes(before.officials, (id, was, now) => match (was, now) {
       (_, none) => false
       (none, some(_)) => is_organizer
-      (some(_), some(official)) => if official.token_hash is none {
-        tx.role == organizer_role
+      (some(earlier), some(official)) => if official.token_hash is none {
+        is_organizer
       } else {
-        id == tx.user_id
+        id == tx.user_id and earlier.token_hash is not none
       }
     })
 
@@ -118,14 +129,30 @@ pub State is saved_state.Stored {
 
     tx.guard_rule("values don't change while an element uses them", only_unused)
 
+    as_supplied = after.all_saved(before, program => after.has_supplied_values(program))
+    tx.guard_rule("an element has its competition's values for its code", as_supplied)
+
     called_by_caller = programs.all_changes(before.programs, (_, was, now) => match (was, now) {
       (_, none) => false
-      (none, some(program)) => is_organizer and program.elements.is_empty()
+      (none, some(program)) =>
+        is_organizer and program.elements.is_empty() and not program.is_finished
       (some(earlier), some(program)) => program.has_same_calls(earlier)
         or competitions.get(earlier.competition)?.caller == tx.user_id
     })
 
     tx.guard_rule("the organizer adds a program, and only the caller calls it", called_by_caller)
+
+    same_skate = after.all_edits(before, (earlier, program) => {
+      program.skater == earlier.skater and program.competition == earlier.competition
+    })
+
+    tx.guard_rule("a program keeps its skater and its competition", same_skate)
+
+    distinct_ids = after.all_saved(before, program => program.has_distinct_ids())
+    tx.guard_rule("a program has each element once", distinct_ids)
+
+    in_order = after.all_edits(before, (earlier, program) => program.keeps_order(earlier))
+    tx.guard_rule("elements stay in the order skated", in_order)
 
     only_in_review =
       after.all_edits(before, (earlier, program) => program.keeps_settled_calls(earlier))
@@ -143,10 +170,7 @@ pub State is saved_state.Stored {
 
     tx.guard_rule("an element is unsealed only by all the judges it waited for", unsealed_in_full)
 
-    whole_panel = programs.all_changes(before.programs, (_, _, now) => {
-      now is not some(program) or after.has_current_panel(program)
-    })
-
+    whole_panel = after.all_saved(before, program => after.has_current_panel(program))
     panel_passed_on = competitions.all_changes(before.competitions, (id, _, _) => {
       programs
         .all_with_key(it => it.competition, id)

@@ -25,7 +25,11 @@ fn starting_state() -> State {
   begun.ballot.give(read_as("ann"), 1)
   state.officials.put("ann", Official { name: "Ann", token_hash: "first" })
   state.competitions.put("cup", Competition { name: "Cup", caller: "tc", judges })
-  state.element_types.put(("cup", "CSp"), spin)
+  state.competitions.put("gala", Competition { name: "Gala", caller: "tc", judges })
+  for key in [("cup", "CSp"), ("cup", "USp"), ("gala", "CSp"), ("gala", "LSp")] {
+    state.element_types.put(key, spin)
+  }
+
   state.programs.put("mia", Program { competition: "cup", skater: "Mia", elements: [done, begun] })
   state
 }
@@ -50,6 +54,13 @@ fn allowed_on_program(make_edit: fn(edit Program)) -> List<Text> {
   allowed(state => { expect state.programs.update("mia", make_edit) })
 }
 
+// The same, once Mia's second element is under review.
+fn allowed_in_review(make_edit: fn(edit Program)) -> List<Text> {
+  var before = starting_state()
+  expect before.programs.update("mia", program => program.elements[1].is_under_review = true)
+  allowed_from(before, state => { expect state.programs.update("mia", make_edit) })
+}
+
 test "the organizer adds and revokes officials, who renew their own tokens" {
   renewed = Official { name: "Ann", token_hash: "second" }
   expect allowed(state => state.officials.put("di", renewed)) == ["organizer"]
@@ -57,6 +68,10 @@ test "the organizer adds and revokes officials, who renew their own tokens" {
   expect allowed(state => state.officials.put("ann", Official { ..renewed, token_hash: none }))
     == ["organizer"]
   expect allowed(state => state.officials.remove("ann")).is_empty()
+
+  var revoked = starting_state()
+  revoked.officials.put("ann", Official { ..renewed, token_hash: none })
+  expect allowed_from(revoked, state => state.officials.put("ann", renewed)).is_empty()
 }
 
 test "only the organizer assigns officials and supplies values, which are fixed once used" {
@@ -71,14 +86,52 @@ test "the organizer adds a program, and only the caller calls it" {
   expect allowed(state => state.programs.put("zoe", Program { competition: "cup", skater: "Zoe" }))
     == ["organizer"]
   expect allowed(state => state.programs.remove("mia")).is_empty()
+  expect allowed(state => {
+    state.programs.put("zoe", Program { competition: "cup", skater: "Zoe", is_finished: true })
+  }).is_empty()
+
   expect allowed_on_program(program => program.confirm(new_element("next"), none)) == ["tc"]
   expect allowed_on_program(program => program.elements[0].is_under_review = true) == ["tc"]
   expect allowed_on_program(program => program.is_finished = true) == ["tc"]
 }
 
 test "only a review renames or strikes an element" {
-  expect allowed_on_program(program => program.elements[0].call.code = "SSp").is_empty()
+  expect allowed_on_program(program => program.elements[0].call.code = "USp").is_empty()
   expect allowed_on_program(program => program.elements.truncate(1)).is_empty()
+  expect allowed_in_review(program => program.elements[1].call.code = "USp") == ["tc"]
+  expect allowed_in_review(program => program.elements.truncate(1)) == ["tc"]
+}
+
+test "a program keeps its skater and its competition" {
+  expect allowed_on_program(program => program.skater = "Zoe").is_empty()
+  expect allowed_on_program(program => program.competition = "gala").is_empty()
+}
+
+test "elements stay in the order skated" {
+  expect allowed_on_program(program => program.elements.swap(0, 1)).is_empty()
+  expect allowed_in_review(program => program.elements.swap(0, 1)).is_empty()
+  expect allowed_on_program(program => {
+    program.confirm(new_element("missed"), 2)
+    program.elements.swap(0, 2)
+  }).is_empty()
+
+  expect allowed_on_program(program => program.confirm(new_element("missed"), each(1..=3)))
+    == ["tc"]
+}
+
+test "an element can't be repeated along with its grades" {
+  expect allowed_on_program(program => program.elements.push(program.elements[1])).is_empty()
+}
+
+test "an element has its competition's values for its code" {
+  raised = Call { code: "CSp", values: Values { ..spin, base_value: 9 } }
+  from_gala = Call { code: "LSp", values: spin }
+  call = each(raised, from_gala)
+  expect allowed_on_program(
+    program => program.confirm(Element { ..new_element("next"), call }, none)
+  ).is_empty()
+  expect allowed_in_review(program => program.elements[1].call = call).is_empty()
+  expect allowed(state => state.element_types.remove(("cup", "CSp"))).is_empty()
 }
 
 test "only its author changes a grade, and only while it's sealed" {
