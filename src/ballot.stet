@@ -92,20 +92,25 @@ pub fn Ballot.give(edit self, author: Reader, grade: Grade) {
   @seats[at].grade = grade
 }
 
+// This is `earlier`, except that if it was sealed, the absent judge's seat is the substitute's and
+// has no grade.
+pub spec fn Ballot.is_handed_over(self, earlier: Ballot, absent: Str, substitute: Str) -> Bool {
+  @seats.size == earlier.seats.size and every i in 0..@seats.size {
+    if earlier.is_sealed() and earlier.seats[i].judge == absent {
+      @seats[i].judge == substitute and @seats[i].grade is none
+    } else {
+      @seats[i] == earlier.seats[i]
+    }
+  }
+}
+
 // If the grades are still sealed, this gives the absent judge's seat to the substitute, and
 // withdraws any grade in it unseen. Unsealed grades stand.
 pub fn Ballot.replace_judge(edit self, absent: Str, substitute: Str) {
   require not @is_sealed() or not @judges().has(substitute)
 
   claim @is_sealed() == (old self).is_sealed()
-  claim @seats.size == (old @seats).size
-  claim every i in 0..@seats.size {
-    if (old self).is_sealed() and (old @seats)[i].judge == absent {
-      @seats[i].judge == substitute and @seats[i].grade is none
-    } else {
-      @seats[i] == (old @seats)[i]
-    }
-  }
+  claim @is_handed_over(old self, absent, substitute)
 
   if not @is_sealed() { return }
   at = @seats.find_where(seat => seat.judge == absent) else return

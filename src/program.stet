@@ -21,7 +21,8 @@ fn Element.check_under_review(self) {
 pub fn Element.close_review(edit self, take call: Call) {
   claim succeeds == old @is_under_review
   claim if succeeds { @call == old call and not @is_under_review }
-  claim @ballot == old @ballot
+  claim if fails { self == old self }
+  claim @id == old @id and @ballot == old @ballot
 
   @check_under_review()
   @call = call
@@ -40,6 +41,7 @@ pub data Program {
 }
 
 pub fn Program.index_of(self, element_id: Str) -> Size {
+  claim succeeds == @elements.any(element => element.id == element_id)
   claim if succeeds {
     result < @elements.size and @elements[result].id == element_id
   }
@@ -49,6 +51,12 @@ pub fn Program.index_of(self, element_id: Str) -> Size {
 
 // Adds an element at `position`, which counts from 1, or else at the end.
 pub fn Program.confirm(edit self, take element: Element, position: Int?) {
+  spec before = old @elements
+  spec at = (position else before.size + 1) - 1
+  claim succeeds == (before.size < 50 and 0 <= at <= before.size)
+  claim @elements == if succeeds { before[..at] + [old element] + before[at..] } else { before }
+  claim self == Program { ..old self, elements: @elements }
+
   if @elements.size == max_elements {
     fail error.conflict("A program has at most {max_elements} elements.", code: "too_many_elements")
   }
@@ -64,6 +72,15 @@ pub fn Program.confirm(edit self, take element: Element, position: Int?) {
 
 // Ends a review that found that the element wasn't performed at all.
 pub fn Program.strike(edit self, element_id: Str) {
+  spec before = old @elements
+  claim match before.find_where(element => element.id == element_id) {
+    some(struck) if before[struck].is_under_review =>
+      succeeds and @elements == before.without(struck)
+    _ => fails and @elements == before
+  }
+
+  claim self == Program { ..old self, elements: @elements }
+
   at = @index_of(element_id)
   @elements[at].check_under_review()
   _ = @elements.remove(at)
@@ -74,6 +91,13 @@ pub fn Program.is_missing_grades(self) -> Bool {
 }
 
 pub fn Program.replace_judge(edit self, absent: Str, substitute: Str) {
+  claim self == Program { ..old self, elements: @elements }
+  claim @elements.size == (old @elements).size
+  claim every at, element in @elements {
+    element == Element { ..(old @elements)[at], ballot: element.ballot }
+      and element.ballot.is_handed_over((old @elements)[at].ballot, absent, substitute)
+  }
+
   // allow(slow-guard): It looks at 15 seats at most.
   for edit element in @elements { element.ballot.replace_judge(absent, substitute) }
 }

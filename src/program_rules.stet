@@ -1,0 +1,60 @@
+// What `State.rules` asks of a program. None of this calls the steps that it checks.
+part of program
+
+// Whether every element of `earlier` that wasn't under review is still here, with the same call.
+pub fn Program.keeps_settled_calls(self, earlier: Program) -> Bool {
+  earlier.elements.all(was => {
+    was.is_under_review
+      or @elements.any(element => element.id == was.id and element.call == was.call)
+  })
+}
+
+// The other rules follow an element through a change by its id.
+pub fn Program.has_distinct_ids(self) -> Bool {
+  every i in 0..@elements.size {
+    every j in 0..i { @elements[i].id != @elements[j].id }
+  }
+}
+
+// Whether the elements that are in both programs come in the same order.
+pub fn Program.keeps_order(self, earlier: Program) -> Bool {
+  places = @elements.map(element => earlier.elements.find_where(was => was.id == element.id))
+  every i in 0..places.size {
+    every j in 0..i {
+      places[i] is not some(later) or places[j] is not some(sooner) or sooner < later
+    }
+  }
+}
+
+// Whether the two agree on all that the technical caller decides.
+pub fn Program.has_same_calls(self, other: Program) -> Bool {
+  @is_finished == other.is_finished
+    and @elements.size == other.elements.size
+    and every at in 0..@elements.size { @elements[at].has_same_call(other.elements[at]) }
+}
+
+fn Element.has_same_call(self, other: Element) -> Bool {
+  @id == other.id and @call == other.call and @is_under_review == other.is_under_review
+}
+
+// Whether `user_id` may turn the grades of `earlier` into these.
+pub fn Program.grades_may_follow(self, earlier: Program, user_id: Str) -> Bool {
+  @elements.all(element => match earlier.elements.first_where(was => was.id == element.id) {
+    some(was) => element.ballot.may_follow(was.ballot, user_id)
+    none => element.ballot.is_blank()
+  })
+}
+
+// Whether each element that has been unsealed since `earlier` has the judges that it waited for.
+pub fn Program.unseals_in_full(self, earlier: Program) -> Bool {
+  @elements.all(element => {
+    element.ballot.is_sealed()
+      or earlier.elements.first_where(was => was.id == element.id) is some(was)
+        and element.ballot.judges() == was.ballot.judges()
+  })
+}
+
+// Whether every element that's still being graded has just these judges.
+pub fn Program.is_graded_by(self, judges: [Text]) -> Bool {
+  @elements.all(element => not element.ballot.is_sealed() or element.ballot.judges() == judges)
+}
