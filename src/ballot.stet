@@ -37,12 +37,19 @@ pub fn Ballot.judges(self) -> List<Text> { @seats.map(seat => seat.judge) }
 
 // The judges who have yet to grade.
 pub fn Ballot.waiting_for(self) -> List<Text> {
+  claim every seat in @seats { result.has(seat.judge) == (seat.grade is none) }
+  claim result.size == @seats.count(seat => seat.grade is none)
+
   @seats.filter(seat => seat.grade is none).map(seat => seat.judge)
 }
 
 pub fn Ballot.own_grade(self, author: Reader) -> Grade? {
   claim if result is not none {
     any seat in @seats { seat.judge == author.owner and seat.grade == result }
+  }
+
+  claim every seat in @seats {
+    if seat.judge == author.owner { result == seat.grade }
   }
 
   @seats.first_where(seat => seat.judge == author.owner)?.grade

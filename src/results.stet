@@ -46,6 +46,11 @@ pub fn score_of(elements: [Element], at: Size) -> Score? {
 pub type Hold = unfinished | under_review | missing_grades
 
 pub fn holds_on(program: Program) -> List<Hold> {
+  claim result.has(:unfinished) == not program.is_finished
+  claim result.has(:under_review) == any element in program.elements { element.is_under_review }
+  claim result.has(:missing_grades)
+    == any element in program.elements { element.ballot.is_sealed() }
+
   var holds = List<Hold>()
   if not program.is_finished { holds.push(:unfinished) }
   if program.elements.any(element => element.is_under_review) { holds.push(:under_review) }

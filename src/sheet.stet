@@ -1,4 +1,5 @@
-// A program's score sheet, which is all that the routes show of it.
+// A program's score sheet, which is all that the routes show of it. Its fields are readonly, so a
+// route can't make up a score, or change one on its way out.
 import json { Json }
 import server/private_rows { Reader }
 import ./ballot { Mark }
@@ -7,27 +8,50 @@ import ./results { Hold, holds_on, is_over_cap, score_of, total_of }
 import ./scoring { Grade, Points }
 
 // `grades`, `mean` and `points` are none while the grades are sealed. `own_grade` is the reader's.
-pub data Line {
-  id: Text,
-  position: Int,
-  code: Text,
-  base_value: Points,
-  is_under_review: Bool,
-  is_over_cap: Bool,
-  waiting_for: List<Text>,
-  own_grade: Grade?,
-  grades: List<Mark>?,
-  mean: Points?,
-  points: Points?,
+pub type Line {
+  pub readonly id: Text,
+  pub readonly position: Int,
+  pub readonly code: Text,
+  pub readonly base_value: Points,
+  pub readonly is_under_review: Bool,
+  pub readonly is_over_cap: Bool,
+  pub readonly waiting_for: List<Text>,
+  pub readonly own_grade: Grade?,
+  pub readonly grades: List<Mark>?,
+  pub readonly mean: Points?,
+  pub readonly points: Points?,
 }
 
 pub Line is Json { writes_null = true }
 
-pub data Sheet { id: Text, skater: Text, total: Points?, held_by: List<Hold>, elements: List<Line> }
+pub type Sheet {
+  pub readonly id: Text,
+  pub readonly skater: Text,
+  pub readonly total: Points?,
+  pub readonly held_by: List<Hold>,
+  pub readonly elements: List<Line>,
+}
+
 pub Sheet is Json { writes_null = true }
 
 pub fn line_of(program: Program, at: Size, reader: Reader) -> Line {
   require at < program.elements.size
+
+  spec shown = program.elements[at]
+  claim result.id == shown.id and result.position == at + 1
+  claim result.code == shown.call.code and result.base_value == shown.call.values.base_value
+  claim result.is_under_review == shown.is_under_review
+  claim result.is_over_cap == is_over_cap(program.elements, at)
+  claim result.waiting_for == shown.ballot.waiting_for()
+  claim result.own_grade == shown.ballot.own_grade(reader)
+  claim result.grades == shown.ballot.unsealed()
+  claim result.mean == score_of(program.elements, at)?.mean
+  claim result.points == score_of(program.elements, at)?.points
+
+  // Nothing that's made from the grades is shown while any judge is awaited.
+  claim if not result.waiting_for.is_empty() {
+    result.grades is none and result.mean is none and result.points is none
+  }
 
   element = program.elements[at]
   score = score_of(program.elements, at)
@@ -47,6 +71,23 @@ pub fn line_of(program: Program, at: Size, reader: Reader) -> Line {
 }
 
 pub fn sheet_of(id: Str, program: Program, reader: Reader) -> Sheet {
+  claim result.id == id and result.skater == program.skater
+  claim result.total == total_of(program) and result.held_by == holds_on(program)
+  claim result.elements.size == program.elements.size
+  claim every at, line in result.elements { line == line_of(program, at, reader) }
+
+  // A total is never shown beside an unsettled line, and never withheld without a reason.
+  claim if result.total is not none {
+    every line in result.elements { not line.is_under_review and line.points is not none }
+  }
+
+  claim (result.total is none) == not result.held_by.is_empty()
+
+  // Whoever adds up the lines gets the total.
+  claim if result.total is some(total) {
+    total.units == result.elements.sum(line => line.points?.units else 0)
+  }
+
   Sheet {
     id,
     skater: program.skater,
@@ -57,9 +98,18 @@ pub fn sheet_of(id: Str, program: Program, reader: Reader) -> Sheet {
 }
 
 // A program's row in a list.
-pub data Summary { id: Text, skater: Text, total: Points?, held_by: List<Hold> }
+pub type Summary {
+  pub readonly id: Text,
+  pub readonly skater: Text,
+  pub readonly total: Points?,
+  pub readonly held_by: List<Hold>,
+}
+
 pub Summary is Json { writes_null = true }
 
 pub fn summary_of(id: Str, program: Program) -> Summary {
+  claim result.id == id and result.skater == program.skater
+  claim result.total == total_of(program) and result.held_by == holds_on(program)
+
   Summary { id, skater: program.skater, total: total_of(program), held_by: holds_on(program) }
 }
