@@ -72,6 +72,24 @@ pub fn Ballot.unsealed(self) -> List<Mark>? {
   @seats.map(seat => Mark { judge: seat.judge, grade: seat.grade else panic("it's unsealed") })
 }
 
+// The two differ at most in which sealed grades were given by judges other than `reader_id`.
+pub spec fn Ballot.differs_in_secret(self, other: Ballot, reader_id: Str) -> Bool {
+  @seats.size == other.seats.size and every i in 0..@seats.size {
+    @seats[i].judge == other.seats[i].judge
+      and (@seats[i].grade is none) == (other.seats[i].grade is none)
+      and (@seats[i].grade == other.seats[i].grade or @is_sealed() and @seats[i].judge != reader_id)
+  }
+}
+
+pub proof fn Ballot.keeps_secret(self, other: Ballot, reader: Reader) {
+  require @differs_in_secret(other, reader.owner)
+
+  claim @is_sealed() == other.is_sealed()
+  claim @waiting_for() == other.waiting_for()
+  claim @own_grade(reader) == other.own_grade(reader)
+  claim @unsealed() == other.unsealed()
+}
+
 // Sets the author's grade, which they may change for as long as it's sealed.
 pub fn Ballot.give(edit self, author: Reader, grade: Grade) {
   claim if not (old self).is_sealed() or fails { @seats == old @seats }

@@ -59,10 +59,19 @@ fn list(
 }
 
 fn show(user: SignedIn<Text>, request: Request, program: Str) -> Sheet {
-  database.read(request, state => {
-    (viewer, row) = access.open_program(state, user, program, :read)
-    sheet_of(program, row, viewer.reader)
-  })
+  database.read(request, state => read_sheet(state, user, program))
+}
+
+// This is the whole reply to `GET /programs/ID`. Put any new logic here, where secrecy.stet's
+// proof covers it.
+pub fn read_sheet(state: State, user: SignedIn<Text>, id: Str) -> Sheet {
+  claim if succeeds {
+    state.programs.row(id) is some(stored)
+      and result == sheet_of(id, stored, access.enter(state, user, stored.competition).reader)
+  }
+
+  (viewer, row) = access.open_program(state, user, id, :read)
+  sheet_of(id, row, viewer.reader)
 }
 
 fn call_of(state: State, viewer: Viewer, code: Code) -> Call {
