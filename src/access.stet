@@ -28,7 +28,14 @@ pub check Viewer {
 
 // To an official who has no role in it, a competition doesn't exist.
 pub fn enter(state: State, user: SignedIn<Text>, competition_id: Str) -> Viewer {
+  claim succeeds
+    == (state.competitions.row(competition_id) is some(stored)
+      and (user.role == organizer_role or stored.caller == user.id or stored.judges.has(user.id)))
   claim if succeeds { result.reader.owner == user.id }
+  claim if succeeds {
+    result.competition_id == competition_id
+      and state.competitions.row(competition_id) == result.competition
+  }
 
   competition = error.found(state.competitions.get(competition_id))
   role = error.found(role_in(competition, user))
@@ -49,6 +56,19 @@ pub fn open_program(
   id: Str,
   action: Action,
 ) -> (Viewer, Program) {
+  claim succeeds
+    == (state.programs.row(id) is some(stored)
+      and state.competitions.row(stored.competition) is some(competition)
+      and match action {
+        :read => user.role == organizer_role
+          or competition.caller == user.id
+          or competition.judges.has(user.id)
+        :call => user.role != organizer_role and competition.caller == user.id
+        :grade => user.role != organizer_role and competition.judges.has(user.id)
+      })
+
+  claim if succeeds { state.programs.row(id) == result.1 }
+
   program = error.found(state.programs.get(id))
   viewer = enter(state, user, program.competition)
   if not may(viewer.role, action) {
