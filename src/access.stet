@@ -2,6 +2,7 @@
 import error
 import server/http { SignedIn }
 import server/private_rows { Reader }
+import server/saved_state { Tx }
 import ./program { Program }
 import ./state { Competition, organizer_role, State }
 
@@ -16,7 +17,28 @@ table may(role: Role, action: Action) -> Bool {
   _       | _      => false
 }
 
-pub fn is_organizer(user: SignedIn<Text>) -> Bool { user.role == organizer_role }
+// Who is asking. Only a signed-in request or a change can say.
+pub check User { pub readonly id: Text, pub readonly role: Int }
+
+pub fn User.reading(caller: SignedIn<Text>) -> User {
+  claim result.id == caller.id and result.role == caller.role
+
+  User { id: caller.id, role: caller.role }
+}
+
+// A change goes by `tx`, as the stored rules do, so that they can be proved of it.
+pub fn User.writing(tx: Tx) -> User {
+  claim result.id == tx.user_id and result.role == tx.role
+
+  User { id: tx.user_id, role: tx.role }
+}
+
+pub fn is_organizer(user: User) -> Bool { user.role == organizer_role }
+
+// A `Staff` route has already refused anyone else, but a proof of the stored rules can't see that.
+pub fn check_organizer(tx: Tx) {
+  if tx.role != organizer_role { fail error.forbidden(code: "not_allowed") }
+}
 
 // Someone who has a role in this competition. `reader` lets them read and give their own grades.
 pub check Viewer {
@@ -27,7 +49,7 @@ pub check Viewer {
 }
 
 // To an official who has no role in it, a competition doesn't exist.
-pub fn enter(state: State, user: SignedIn<Text>, competition_id: Str) -> Viewer {
+pub fn enter(state: State, user: User, competition_id: Str) -> Viewer {
   claim succeeds
     == (state.competitions.row(competition_id) is some(stored)
       and (user.role == organizer_role or stored.caller == user.id or stored.judges.has(user.id)))
@@ -42,7 +64,7 @@ pub fn enter(state: State, user: SignedIn<Text>, competition_id: Str) -> Viewer 
   Viewer { competition_id, competition, reader: private_rows.read_as(user.id), role }
 }
 
-fn role_in(competition: Competition, user: SignedIn<Text>) -> Role? {
+fn role_in(competition: Competition, user: User) -> Role? {
   if is_organizer(user) { return :organizer }
   if competition.caller == user.id { return :caller }
   if competition.judges.has(user.id) { return :judge }
@@ -50,12 +72,7 @@ fn role_in(competition: Competition, user: SignedIn<Text>) -> Role? {
 }
 
 // Returns a copy of the program, if the user may do this with it.
-pub fn open_program(
-  state: State,
-  user: SignedIn<Text>,
-  id: Str,
-  action: Action,
-) -> (Viewer, Program) {
+pub fn open_program(state: State, user: User, id: Str, action: Action) -> (Viewer, Program) {
   claim succeeds
     == (state.programs.row(id) is some(stored)
       and state.competitions.row(stored.competition) is some(competition)

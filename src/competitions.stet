@@ -3,7 +3,7 @@ import error
 import json { Json }
 import server/http { Created, Reply, Request, Response, SignedIn, Staff }
 import server/verbs { Verbs }
-import ./access
+import ./access { User }
 import ./paging { Listed, Wanted }
 import ./panel { Panel }
 import ./state { Competition, database, Name, State }
@@ -49,6 +49,7 @@ data NewCompetition is Json { name: Name, caller: Text, judges: Panel }
 
 fn create(organizer: Staff<Text>, request: Request, new: NewCompetition) -> Response {
   database.write(request, organizer, (state, tx) => {
+    access.check_organizer(tx)
     check_assignable(state, new.caller)
     for judge in new.judges { check_assignable(state, judge) }
 
@@ -61,7 +62,7 @@ fn create(organizer: Staff<Text>, request: Request, new: NewCompetition) -> Resp
 
 fn list(user: SignedIn<Text>, request: Request, wanted: Wanted) -> Listed<CompetitionView> {
   database.read(request, state => {
-    page = if access.is_organizer(user) {
+    page = if access.is_organizer(User.reading(user)) {
       state.competitions.all().page(wanted.from, wanted.limit, (id, row) => view(state, id, row))
     } else {
       own = state.competitions.all_with_key(it => it.official, user.id)
@@ -74,7 +75,7 @@ fn list(user: SignedIn<Text>, request: Request, wanted: Wanted) -> Listed<Compet
 
 fn show(user: SignedIn<Text>, request: Request, competition: Str) -> CompetitionView {
   database.read(request, state => {
-    view(state, competition, access.enter(state, user, competition).competition)
+    view(state, competition, access.enter(state, User.reading(user), competition).competition)
   })
 }
 
@@ -89,6 +90,7 @@ fn replace_official(
 ) -> Response {
   Replacement { absent, substitute } = sent
   database.write(request, organizer, (state, tx) => {
+    access.check_organizer(tx)
     var row = error.found(state.competitions.get(competition))
     if not row.has_official(absent) {
       fail error.conflict("The absent official has no role here.", code: "not_assigned")

@@ -4,7 +4,7 @@ import format
 import json { Json }
 import server/http { Request, Response, SignedIn, Staff }
 import server/verbs { Verbs }
-import ./access
+import ./access { User }
 import ./paging { Listed, Wanted }
 import ./scoring { Code, Values }
 import ./state { database }
@@ -24,7 +24,8 @@ fn put(
   code: Code,
   values: Values,
 ) -> Response {
-  database.write(request, organizer, (state, _) => {
+  database.write(request, organizer, (state, tx) => {
+    access.check_organizer(tx)
     if not state.competitions.has(competition) { fail error.not_found() }
 
     key = (Text(competition), Text(code))
@@ -45,7 +46,7 @@ fn list(
   wanted: Wanted,
 ) -> Listed<ElementType> {
   database.read(request, state => {
-    _ = access.enter(state, user, competition)
+    _ = access.enter(state, User.reading(user), competition)
     rows = state.element_types.all().under(competition)
     page = rows.page(wanted.from, wanted.limit, ((_, code), values) => {
       ElementType { code, values: format.Flat(values) }

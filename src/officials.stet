@@ -6,6 +6,7 @@ import keys
 import server/auth
 import server/http { Created, Reply, Request, Response, SignedIn, Staff }
 import server/verbs { Verbs }
+import ./access
 import ./paging { Listed, Wanted }
 import ./state { database, Name, Official, organizer_role }
 
@@ -37,6 +38,7 @@ data OfficialView is Json { id: Text, name: Text, is_revoked: Bool = false }
 fn add(organizer: Staff<Text>, request: Request, new: NewOfficial) -> Response {
   token = auth.new_token()
   database.write(request, organizer, (state, tx) => {
+    access.check_organizer(tx)
     id = tx.new_id()
     state.officials.insert(id, Official { name: new.name, token_hash: codec.hex(token.hash) })
     Created(OfficialView { id, name: new.name }).respond().with_token("token", token)
@@ -54,7 +56,8 @@ fn list(_: Staff<Text>, request: Request, wanted: Wanted) -> Listed<OfficialView
 }
 
 fn revoke_token(organizer: Staff<Text>, request: Request, official: Str) -> Response {
-  database.write(request, organizer, (state, _) => {
+  database.write(request, organizer, (state, tx) => {
+    access.check_organizer(tx)
     if not state.officials.update(official, row => { row.token_hash = none }) {
       fail error.not_found()
     }
@@ -67,10 +70,13 @@ fn revoke_token(organizer: Staff<Text>, request: Request, official: Str) -> Resp
 fn renew_token(caller: SignedIn<Text>, request: Request) -> Response {
   token = auth.new_token()
   database.write(request, caller, (state, tx) => {
-    if not state.officials.update(tx.user_id, row => { row.token_hash = codec.hex(token.hash) }) {
-      fail error.forbidden("The organizer's token is a setting of the server.", code: "not_allowed")
-    }
+    official = state.officials.get(tx.user_id) else fail error.forbidden(
+      "The organizer's token is a setting of the server.",
+      code: "not_allowed",
+    )
+    if official.token_hash is none { fail error.new(401, code: "token_revoked") }
 
+    state.officials.put(tx.user_id, Official { ..official, token_hash: codec.hex(token.hash) })
     http.empty(204).with_token("token", token)
   })
 }

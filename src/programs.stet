@@ -2,8 +2,9 @@
 import error
 import json { Json }
 import server/http { Created, Reply, Request, Response, SignedIn, Staff }
+import server/saved_state { Tx }
 import server/verbs { Verbs }
-import ./access { Action, Viewer }
+import ./access { Action, User, Viewer }
 import ./ballot { Ballot }
 import ./paging { Listed, Wanted }
 import ./program { Call, Element, Program }
@@ -29,6 +30,7 @@ data NewProgram is Json { skater: Name }
 
 fn create(organizer: Staff<Text>, request: Request, competition: Str, new: NewProgram) -> Response {
   database.write(request, organizer, (state, tx) => {
+    access.check_organizer(tx)
     if not state.competitions.has(competition) { fail error.not_found() }
     if state.programs.count_by(it => it.competition, competition) >= max_programs {
       fail error.conflict(
@@ -51,7 +53,7 @@ fn list(
   wanted: Wanted,
 ) -> Listed<Summary> {
   database.read(request, state => {
-    _ = access.enter(state, user, competition)
+    _ = access.enter(state, User.reading(user), competition)
     rows = state.programs.all_with_key(it => it.competition, competition)
     page = rows.page(wanted.from, wanted.limit, (id, program) => summary_of(id, program))
     Listed { items: page.items, next: page.next }
@@ -67,10 +69,11 @@ fn show(user: SignedIn<Text>, request: Request, program: Str) -> Sheet {
 pub fn read_sheet(state: State, user: SignedIn<Text>, id: Str) -> Sheet {
   claim if succeeds {
     state.programs.row(id) is some(stored)
-      and result == sheet_of(id, stored, access.enter(state, user, stored.competition).reader)
+      and result
+        == sheet_of(id, stored, access.enter(state, User.reading(user), stored.competition).reader)
   }
 
-  (viewer, row) = access.open_program(state, user, id, :read)
+  (viewer, row) = access.open_program(state, User.reading(user), id, :read)
   sheet_of(id, row, viewer.reader)
 }
 
@@ -86,7 +89,7 @@ data Confirmation is Json { code: Code, position: Int? }
 
 fn confirm(user: SignedIn<Text>, request: Request, program: Str, sent: Confirmation) -> Response {
   database.write(request, user, (state, tx) => {
-    (viewer, opened) = access.open_program(state, user, program, :call)
+    (viewer, opened) = access.open_program(state, User.writing(tx), program, :call)
     var row = opened
     id = tx.new_id()
     call = call_of(state, viewer, sent.code)
@@ -97,8 +100,8 @@ fn confirm(user: SignedIn<Text>, request: Request, program: Str, sent: Confirmat
 }
 
 fn finish(user: SignedIn<Text>, request: Request, program: Str) -> Response {
-  database.write(request, user, (state, _) => {
-    (viewer, opened) = access.open_program(state, user, program, :call)
+  database.write(request, user, (state, tx) => {
+    (viewer, opened) = access.open_program(state, User.writing(tx), program, :call)
     row = Program { ..opened, is_finished: true }
     state.programs.put(program, row)
     http.json_of(200, sheet_of(program, row, viewer.reader))
@@ -108,13 +111,13 @@ fn finish(user: SignedIn<Text>, request: Request, program: Str) -> Response {
 // Edits one element, if the user may do `action`, and replies with its line of the sheet.
 fn change_element(
   edit state: State,
-  user: SignedIn<Text>,
+  tx: Tx,
   program_id: Str,
   element_id: Str,
   action: Action,
   change: fn(edit Element, Viewer, State) fails error.Error,
 ) -> Response {
-  (viewer, opened) = access.open_program(state, user, program_id, action)
+  (viewer, opened) = access.open_program(state, User.writing(tx), program_id, action)
   var row = opened
   at = row.index_of(element_id)
   change(edit row.elements[at], viewer, state)
@@ -131,16 +134,16 @@ fn grade(
   element: Str,
   new: NewGrade,
 ) -> Response {
-  database.write(request, user, (state, _) => {
-    change_element(edit state, user, program, element, :grade, (graded, viewer, _) => {
+  database.write(request, user, (state, tx) => {
+    change_element(edit state, tx, program, element, :grade, (graded, viewer, _) => {
       graded.ballot.give(viewer.reader, new.grade)
     })
   })
 }
 
 fn open_review(user: SignedIn<Text>, request: Request, program: Str, element: Str) -> Response {
-  database.write(request, user, (state, _) => {
-    change_element(edit state, user, program, element, :call, (reviewed, _, _) => {
+  database.write(request, user, (state, tx) => {
+    change_element(edit state, tx, program, element, :call, (reviewed, _, _) => {
       reviewed.is_under_review = true
     })
   })
@@ -156,16 +159,16 @@ fn close_review(
   element: Str,
   ruling: Ruling,
 ) -> Response {
-  database.write(request, user, (state, _) => {
-    change_element(edit state, user, program, element, :call, (reviewed, viewer, current) => {
+  database.write(request, user, (state, tx) => {
+    change_element(edit state, tx, program, element, :call, (reviewed, viewer, current) => {
       reviewed.close_review(call_of(current, viewer, ruling.code))
     })
   })
 }
 
 fn strike(user: SignedIn<Text>, request: Request, program: Str, element: Str) -> Response {
-  database.write(request, user, (state, _) => {
-    (_, opened) = access.open_program(state, user, program, :call)
+  database.write(request, user, (state, tx) => {
+    (_, opened) = access.open_program(state, User.writing(tx), program, :call)
     var row = opened
     row.strike(element)
     state.programs.put(program, row)

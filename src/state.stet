@@ -108,26 +108,35 @@ pub State is saved_state.Stored {
       }
     })
 
-    tx.guard_rule("the organizer adds and revokes officials, who renew their own tokens", own_token)
+    kept_own_token = tx.keeps_rule(
+      "the organizer adds and revokes officials, who renew their own tokens",
+      own_token,
+    )
+    proved require kept_own_token
 
     by_organizer = competitions.all_changes(before.competitions, (_, _, _) => is_organizer)
-    tx.guard_rule("only the organizer assigns a competition's officials", by_organizer)
+    kept_by_organizer =
+      tx.keeps_rule("only the organizer assigns a competition's officials", by_organizer)
+    proved require kept_by_organizer
 
     same_size = competitions.all_changes(before.competitions, (_, was, now) => match (was, now) {
       (some(earlier), some(competition)) => competition.judges.size == earlier.judges.size
       _ => true
     })
 
-    tx.guard_rule("a panel's size doesn't change", same_size)
+    kept_same_size = tx.keeps_rule("a panel's size doesn't change", same_size)
+    proved require kept_same_size
 
     set_by_organizer = element_types.all_changes(before.element_types, (_, _, _) => is_organizer)
-    tx.guard_rule("only the organizer supplies values", set_by_organizer)
+    kept_set_by_organizer = tx.keeps_rule("only the organizer supplies values", set_by_organizer)
+    proved require kept_set_by_organizer
 
     only_unused = element_types.all_changes(before.element_types, (key, was, now) => {
       was == now or programs.count_by(it => it.code, key) == 0
     })
 
-    tx.guard_rule("values don't change while an element uses them", only_unused)
+    kept_only_unused = tx.keeps_rule("values don't change while an element uses them", only_unused)
+    proved require kept_only_unused
 
     as_supplied = after.all_saved(before, program => after.has_supplied_values(program))
     tx.guard_rule("an element has its competition's values for its code", as_supplied)
@@ -140,13 +149,16 @@ pub State is saved_state.Stored {
         or competitions.get(earlier.competition)?.caller == tx.user_id
     })
 
-    tx.guard_rule("the organizer adds a program, and only the caller calls it", called_by_caller)
+    kept_called_by_caller =
+      tx.keeps_rule("the organizer adds a program, and only the caller calls it", called_by_caller)
+    proved require kept_called_by_caller
 
     same_skate = after.all_edits(before, (earlier, program) => {
       program.skater == earlier.skater and program.competition == earlier.competition
     })
 
-    tx.guard_rule("a program keeps its skater and its competition", same_skate)
+    kept_same_skate = tx.keeps_rule("a program keeps its skater and its competition", same_skate)
+    proved require kept_same_skate
 
     distinct_ids = after.all_saved(before, program => program.has_distinct_ids())
     tx.guard_rule("a program has each element once", distinct_ids)
@@ -157,7 +169,9 @@ pub State is saved_state.Stored {
     only_in_review =
       after.all_edits(before, (earlier, program) => program.keeps_settled_calls(earlier))
 
-    tx.guard_rule("only a review renames or strikes an element", only_in_review)
+    kept_only_in_review =
+      tx.keeps_rule("only a review renames or strikes an element", only_in_review)
+    proved require kept_only_in_review
 
     graded_by_author =
       after.all_edits(before, (earlier, program) => program.grades_may_follow(earlier, tx.user_id))
