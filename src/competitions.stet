@@ -6,6 +6,7 @@ import server/verbs { Verbs }
 import ./access { User }
 import ./paging { Listed, Wanted }
 import ./panel { Panel }
+import ./program { Program }
 import ./state { Competition, database, Name, State }
 
 pub fn add_routes(edit router: http.Router<Text>) {
@@ -114,8 +115,38 @@ fn replace_official(
   })
 }
 
+// What a replacement does to one row of the programs. Other competitions' stay as they were.
+spec fn is_handed_over(
+  was: Program?,
+  now: Program?,
+  competition: Str,
+  replacement: Replacement,
+) -> Bool {
+  if was is some(earlier) and earlier.competition == competition and earlier.is_missing_grades() {
+    now is some(program)
+      and program.is_handed_over(earlier, replacement.absent, replacement.substitute)
+      and if earlier.has_distinct_ids() { program.keeps_calls_and_grades(earlier) }
+  } else {
+    now == was
+  }
+}
+
 fn hand_over_grading(edit state: State, competition: Str, replacement: Replacement) {
-  for id in state.programs.all_with_key(it => it.competition, competition).keys() {
+  claim every id: Text {
+    is_handed_over((old state).programs.row(id), state.programs.row(id), competition, replacement)
+  }
+
+  spec before = state.programs
+  ids = state.programs.all_with_key(it => it.competition, competition).keys()
+  for done, id in ids {
+    invariant every other: Text {
+      if ids[..done].has(other) {
+        is_handed_over(before.row(other), state.programs.row(other), competition, replacement)
+      } else {
+        state.programs.row(other) == before.row(other)
+      }
+    }
+
     var program = state.programs.get(id) else panic("the index has just listed it")
     if not program.is_missing_grades() { continue }
 

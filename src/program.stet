@@ -51,6 +51,8 @@ pub fn Program.index_of(self, element_id: Str) -> Size {
 
 // Adds an element at `position`, which counts from 1, or else at the end.
 pub fn Program.confirm(edit self, take element: Element, position: Int?) {
+  require @elements.all(earlier => earlier.id != element.id)
+
   spec before = old @elements
   spec at = (position else before.size + 1) - 1
   claim succeeds == (before.size < 50 and 0 <= at <= before.size)
@@ -90,13 +92,19 @@ pub fn Program.is_missing_grades(self) -> Bool {
   @elements.any(element => element.ballot.is_sealed())
 }
 
+// This is `earlier`, with each ballot handed over and nothing else changed.
+pub spec fn Program.is_handed_over(self, earlier: Program, absent: Str, substitute: Str) -> Bool {
+  self == Program { ..earlier, elements: @elements }
+    and @elements.size == earlier.elements.size
+    and every at, element in @elements {
+      element == Element { ..earlier.elements[at], ballot: element.ballot }
+        and element.ballot.is_handed_over(earlier.elements[at].ballot, absent, substitute)
+    }
+}
+
 pub fn Program.replace_judge(edit self, absent: Str, substitute: Str) {
-  claim self == Program { ..old self, elements: @elements }
-  claim @elements.size == (old @elements).size
-  claim every at, element in @elements {
-    element == Element { ..(old @elements)[at], ballot: element.ballot }
-      and element.ballot.is_handed_over((old @elements)[at].ballot, absent, substitute)
-  }
+  claim @is_handed_over(old self, absent, substitute)
+  claim if (old self).has_distinct_ids() { @keeps_calls_and_grades(old self) }
 
   // allow(slow-guard): It looks at 15 seats at most.
   for edit element in @elements { element.ballot.replace_judge(absent, substitute) }

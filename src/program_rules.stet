@@ -16,8 +16,23 @@ pub fn Program.has_distinct_ids(self) -> Bool {
   }
 }
 
+// Some element has moved in front of one that came before it in `earlier`.
+spec fn Program.swaps_a_pair(self, earlier: Program) -> Bool {
+  any i in 0..@elements.size {
+    any j in 0..i {
+      any a in 0..earlier.elements.size {
+        any b in 0..=a {
+          @elements[j].id == earlier.elements[a].id and @elements[i].id == earlier.elements[b].id
+        }
+      }
+    }
+  }
+}
+
 // Whether the elements that are in both programs come in the same order.
 pub fn Program.keeps_order(self, earlier: Program) -> Bool {
+  claim if earlier.has_distinct_ids() { result == not @swaps_a_pair(earlier) }
+
   places = @elements.map(element => earlier.elements.find_where(was => was.id == element.id))
   every i in 0..places.size {
     every j in 0..i {
@@ -57,4 +72,14 @@ pub fn Program.unseals_in_full(self, earlier: Program) -> Bool {
 // Whether every element that's still being graded has just these judges.
 pub fn Program.is_graded_by(self, judges: [Text]) -> Bool {
   @elements.all(element => not element.ballot.is_sealed() or element.ballot.judges() == judges)
+}
+
+// The change from `earlier` passes the rules about calls and grades, whoever makes it.
+pub spec fn Program.keeps_calls_and_grades(self, earlier: Program) -> Bool {
+  @has_distinct_ids()
+    and @has_same_calls(earlier)
+    and @keeps_settled_calls(earlier)
+    and @keeps_order(earlier)
+    and @unseals_in_full(earlier)
+    and every user_id: Text { @grades_may_follow(earlier, user_id) }
 }

@@ -43,6 +43,16 @@ pub data ProgramIndexes { competition: store.Index<Text>, code: store.Index<(Tex
 
 pub ProgramIndexes is store.Indexes<Text, Program> {
   fn add_keys(edit self, _id: Text, program: Program) {
+    claim every key: Text {
+      @competition.has(key) == ((old @competition).has(key) or key == program.competition)
+    }
+
+    claim every key: (Text, Text) {
+      @code.has(key)
+        == ((old @code).has(key)
+          or program.elements.any(element => key == (program.competition, element.call.code)))
+    }
+
     @competition.add(program.competition)
     for element in program.elements { @code.add((program.competition, element.call.code)) }
   }
@@ -71,6 +81,15 @@ fn State.has_supplied_values(self, program: Program) -> Bool {
     @element_types.get((program.competition, element.call.code)) == element.call.values
   })
 }
+
+// This is true of a new server, and `rules` proves that every change keeps it true.
+spec fn State.is_valid(self) -> Bool {
+  every id: Text {
+    if @programs.row(id) is some(program) { program.has_distinct_ids() }
+  }
+}
+
+pub proof fn new_state_is_valid() { claim State {}.is_valid() }
 
 // Whether `rule` holds of each program that was added or edited.
 fn State.all_saved(self, before: State, rule: fn(Program) -> Bool) -> Bool {
@@ -196,5 +215,14 @@ pub State is saved_state.Stored {
       "a sealed element waits for the competition's whole panel",
       whole_panel and panel_passed_on,
     )
+
+    // The guards that are left are proved too, given that the change starts from a valid state.
+    if not tx.skips_proof {
+      proved require if before.is_valid() { after.is_valid() }
+      proved require if before.is_valid() { distinct_ids }
+      proved require if before.is_valid() { in_order }
+      proved require if before.is_valid() { graded_by_author }
+      proved require if before.is_valid() { unsealed_in_full }
+    }
   }
 }
