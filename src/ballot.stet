@@ -3,7 +3,7 @@
 import error
 import server/private_rows { Reader }
 import server/store
-import ./panel { Panel }
+import ./panel { Panel, substituted }
 import ./scoring { Grade, max_panel, min_panel }
 
 data Seat { judge: Text, grade: Grade? = none }
@@ -106,6 +106,8 @@ pub fn Ballot.give(edit self, author: Reader, grade: Grade) {
     }
   }
 
+  claim @may_follow(old self, author.owner) and @judges() == (old self).judges()
+
   if not @is_sealed() {
     // The last judge to grade may be retrying after a lost reply.
     if @own_grade(author) == grade { return }
@@ -136,6 +138,9 @@ pub fn Ballot.replace_judge(edit self, absent: Str, substitute: Str) {
 
   claim @is_sealed() == (old self).is_sealed()
   claim @is_handed_over(old self, absent, substitute)
+  claim if @is_sealed() {
+    @judges() == substituted((old self).judges(), absent, substitute)
+  }
 
   if not @is_sealed() { return }
   at = @seats.find_where(seat => seat.judge == absent) else return

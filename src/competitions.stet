@@ -5,7 +5,7 @@ import server/http { Created, Reply, Request, Response, SignedIn, Staff }
 import server/verbs { Verbs }
 import ./access { User }
 import ./paging { Listed, Wanted }
-import ./panel { Panel }
+import ./panel { Panel, substituted }
 import ./program { Program }
 import ./state { Competition, database, Name, State }
 
@@ -89,30 +89,39 @@ fn replace_official(
   competition: Str,
   sent: Replacement,
 ) -> Response {
-  Replacement { absent, substitute } = sent
   database.write(request, organizer, (state, tx) => {
     access.check_organizer(tx)
-    var row = error.found(state.competitions.get(competition))
-    if not row.has_official(absent) {
-      fail error.conflict("The absent official has no role here.", code: "not_assigned")
-    }
-
-    check_assignable(state, substitute)
-    if row.has_official(substitute) {
-      fail error.conflict("The substitute already has a role here.", code: "already_assigned")
-    }
-
-    if row.judges.find(absent) is some(seat) {
-      row.judges[seat] = substitute
-      hand_over_grading(edit state, competition, sent)
-    } else {
-      row.caller = substitute
-    }
-
-    state.competitions.put(competition, row)
-    tx.withhold_stored_responses(absent)
+    row = reassign(edit state, competition, sent)
+    tx.withhold_stored_responses(sent.absent)
     http.json_of(200, view(state, competition, row))
   })
+}
+
+// Returns the competition with its new official.
+fn reassign(edit state: State, competition: Str, replacement: Replacement) -> Competition {
+  claim if (old state).is_valid() { state.is_valid() }
+
+  Replacement { absent, substitute } = replacement
+  var row = error.found(state.competitions.get(competition))
+  if not row.has_official(absent) {
+    fail error.conflict("The absent official has no role here.", code: "not_assigned")
+  }
+
+  check_assignable(state, substitute)
+  if row.has_official(substitute) {
+    fail error.conflict("The substitute already has a role here.", code: "already_assigned")
+  }
+
+  if row.judges.find(absent) is some(seat) {
+    row.judges[seat] = substitute
+    hand_over_grading(edit state, competition, replacement)
+  } else {
+    row.caller = substitute
+  }
+
+  state.competitions.put(competition, row)
+  proof replacing_keeps_valid(old state, state, competition, replacement)
+  row
 }
 
 // What a replacement does to one row of the programs. Other competitions' stay as they were.
@@ -125,7 +134,13 @@ spec fn is_handed_over(
   if was is some(earlier) and earlier.competition == competition and earlier.is_missing_grades() {
     now is some(program)
       and program.is_handed_over(earlier, replacement.absent, replacement.substitute)
-      and if earlier.has_distinct_ids() { program.keeps_calls_and_grades(earlier) }
+      and program.has_same_calls(earlier)
+      and (not earlier.has_distinct_ids() or program.keeps_order_and_grades(earlier))
+      and every judges: Panel {
+        if earlier.is_graded_by(judges) {
+          program.is_graded_by(substituted(judges, replacement.absent, replacement.substitute))
+        }
+      }
   } else {
     now == was
   }
@@ -152,5 +167,30 @@ fn hand_over_grading(edit state: State, competition: Str, replacement: Replaceme
 
     program.replace_judge(replacement.absent, replacement.substitute)
     state.programs.put(id, program)
+  }
+}
+
+proof fn replacing_keeps_valid(before: State, after: State, competition: Str, sent: Replacement) {
+  spec (was, now) = (before.competitions.row(competition), after.competitions.row(competition))
+
+  require was is some(earlier)
+    and now is some(row)
+    and (row.judges == earlier.judges and identical(after.programs, before.programs)
+      or row.judges == substituted(earlier.judges, sent.absent, sent.substitute)
+        and every id: Text {
+          is_handed_over(before.programs.row(id), after.programs.row(id), competition, sent)
+        })
+
+  require after.competitions.differs_only_at(before.competitions, competition)
+  require identical(after.element_types, before.element_types)
+
+  claim if before.is_valid() { after.is_valid() }
+
+  prove every id: Text {
+    if after.programs.row(id) is some(program) {
+      before.programs.row(id) is some(earlier)
+        and program.competition == earlier.competition
+        and if before.has_current_panel(earlier) { after.has_current_panel(program) }
+    }
   }
 }

@@ -9,3 +9,7 @@ pub fn is_panel(judges: [Text]) -> Bool {
 
 // The judges' ids.
 pub type Panel = List<Text> where is_panel(it), "must list 3 to 15 different judges"
+
+pub spec fn substituted(judges: [Text], absent: Str, substitute: Str) -> [Text] {
+  judges.map(judge => if judge == absent { Text(substitute) } else { judge })
+}

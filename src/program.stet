@@ -3,6 +3,7 @@ part program_rules
 
 import error
 import ./ballot { Ballot }
+import ./panel { Panel, substituted }
 import ./scoring { Code, Values }
 
 // What the technical caller says was performed. It has a copy of that code's values, which can't
@@ -58,6 +59,9 @@ pub fn Program.confirm(edit self, take element: Element, position: Int?) {
   claim succeeds == (before.size < 50 and 0 <= at <= before.size)
   claim @elements == if succeeds { before[..at] + [old element] + before[at..] } else { before }
   claim self == Program { ..old self, elements: @elements }
+  claim if (old self).has_distinct_ids() and (old element).ballot.is_blank() {
+    @keeps_order_and_grades(old self)
+  }
 
   if @elements.size == max_elements {
     fail error.conflict("A program has at most {max_elements} elements.", code: "too_many_elements")
@@ -82,6 +86,7 @@ pub fn Program.strike(edit self, element_id: Str) {
   }
 
   claim self == Program { ..old self, elements: @elements }
+  claim if (old self).has_distinct_ids() { @keeps_order_and_grades(old self) }
 
   at = @index_of(element_id)
   @elements[at].check_under_review()
@@ -104,7 +109,11 @@ pub spec fn Program.is_handed_over(self, earlier: Program, absent: Str, substitu
 
 pub fn Program.replace_judge(edit self, absent: Str, substitute: Str) {
   claim @is_handed_over(old self, absent, substitute)
-  claim if (old self).has_distinct_ids() { @keeps_calls_and_grades(old self) }
+  claim @has_same_calls(old self)
+  claim if (old self).has_distinct_ids() { @keeps_order_and_grades(old self) }
+  claim every judges: Panel {
+    if (old self).is_graded_by(judges) { @is_graded_by(substituted(judges, absent, substitute)) }
+  }
 
   // allow(slow-guard): It looks at 15 seats at most.
   for edit element in @elements { element.ballot.replace_judge(absent, substitute) }

@@ -74,12 +74,27 @@ pub fn Program.is_graded_by(self, judges: [Text]) -> Bool {
   @elements.all(element => not element.ballot.is_sealed() or element.ballot.judges() == judges)
 }
 
-// The change from `earlier` passes the rules about calls and grades, whoever makes it.
-pub spec fn Program.keeps_calls_and_grades(self, earlier: Program) -> Bool {
+// The change from `earlier` passes the rules about order and grades, whoever makes it.
+pub spec fn Program.keeps_order_and_grades(self, earlier: Program) -> Bool {
+  opaque
   @has_distinct_ids()
-    and @has_same_calls(earlier)
     and @keeps_settled_calls(earlier)
     and @keeps_order(earlier)
     and @unseals_in_full(earlier)
     and every user_id: Text { @grades_may_follow(earlier, user_id) }
+}
+
+// If a change is to one element alone, the rules about order and grades come down to its ballot.
+pub proof fn Program.edits_one(self, earlier: Program, at: Size, user_id: Str) {
+  require at < earlier.elements.size and at < @elements.size
+  require @elements == earlier.elements.with_item_at(at, @elements[at])
+
+  spec (was, now) = (earlier.elements[at], @elements[at])
+  spec is_followed = earlier.has_distinct_ids() and now.id == was.id
+  claim if is_followed { @has_distinct_ids() and @keeps_order(earlier) }
+  claim if is_followed and now.ballot.may_follow(was.ballot, user_id) {
+    @grades_may_follow(earlier, user_id)
+  }
+
+  claim if is_followed and now.ballot.judges() == was.ballot.judges() { @unseals_in_full(earlier) }
 }

@@ -120,7 +120,9 @@ fn change_element(
   (viewer, opened) = access.open_program(state, User.writing(tx), program_id, action)
   var row = opened
   at = row.index_of(element_id)
+  spec earlier = row
   change(edit row.elements[at], viewer, state)
+  proof row.edits_one(earlier, at, tx.user_id)
   state.programs.put(program_id, row)
   http.json_of(200, line_of(row, at, viewer.reader))
 }

@@ -71,7 +71,7 @@ pub State is store.Tables
 
 pub const database = saved_state.Database<State>.new()
 
-fn State.has_current_panel(self, program: Program) -> Bool {
+pub fn State.has_current_panel(self, program: Program) -> Bool {
   @competitions.get(program.competition) is some(competition)
     and program.is_graded_by(competition.judges)
 }
@@ -83,9 +83,11 @@ fn State.has_supplied_values(self, program: Program) -> Bool {
 }
 
 // This is true of a new server, and `rules` proves that every change keeps it true.
-spec fn State.is_valid(self) -> Bool {
+pub spec fn State.is_valid(self) -> Bool {
   every id: Text {
-    if @programs.row(id) is some(program) { program.has_distinct_ids() }
+    if @programs.row(id) is some(program) {
+      program.has_distinct_ids() and @has_supplied_values(program) and @has_current_panel(program)
+    }
   }
 }
 
@@ -219,10 +221,12 @@ pub State is saved_state.Stored {
     // The guards that are left are proved too, given that the change starts from a valid state.
     if not tx.skips_proof {
       proved require if before.is_valid() { after.is_valid() }
+      proved require if before.is_valid() { as_supplied }
       proved require if before.is_valid() { distinct_ids }
       proved require if before.is_valid() { in_order }
       proved require if before.is_valid() { graded_by_author }
       proved require if before.is_valid() { unsealed_in_full }
+      proved require if before.is_valid() { whole_panel and panel_passed_on }
     }
   }
 }
