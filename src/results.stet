@@ -1,7 +1,7 @@
 // What each element earns, and the skater's total. None of it is stored, so it always follows the
 // calls as they stand.
 import ./program { Element, Program }
-import ./scoring { Points, trimmed_mean }
+import ./scoring { Cap, Points, trimmed_mean }
 
 // `elements` are in the order skated.
 pub fn is_over_cap(elements: [Element], at: Size) -> Bool {
@@ -22,6 +22,34 @@ pub fn is_over_cap(elements: [Element], at: Size) -> Bool {
   elements[..at].count(earlier => earlier.call.code == call.code) >= cap
 }
 
+// A skater is paid for as many attempts at a jump as its cap allows, and never more or fewer. The
+// stored rules see to it that every attempt has the same cap.
+pub proof fn cap_is_met_exactly(elements: [Element], code: Str, cap: Cap) {
+  require every element in elements {
+    if element.call.code == code { element.call.values.cap == cap }
+  }
+
+  spec attempts = elements.count(element => element.call.code == code)
+  spec paid = range_list(0, elements.size)
+    .count(at => elements[at].call.code == code and not is_over_cap(elements, at))
+  claim paid == min(attempts, cap)
+
+  paid_so_far(elements, code, cap, elements.size)
+}
+
+proof fn paid_so_far(elements: [Element], code: Str, cap: Cap, done: Size) {
+  require done <= elements.size
+  require every element in elements {
+    if element.call.code == code { element.call.values.cap == cap }
+  }
+
+  claim range_list(0, done)
+      .count(at => elements[at].call.code == code and not is_over_cap(elements, at))
+    == min(elements[..done].count(element => element.call.code == code), cap)
+
+  if done > 0 { paid_so_far(elements, code, cap, done - 1) }
+}
+
 pub data Score { mean: Points, points: Points }
 
 // Returns none until the whole panel has graded.
@@ -40,6 +68,13 @@ pub fn score_of(elements: [Element], at: Size) -> Score? {
   marks = try ballot.unsealed()
   mean = call.values.mean_of(marks.map(mark => mark.grade))
   Score { mean, points: if is_over_cap(elements, at) { 0 } else { call.values.base_value + mean } }
+}
+
+// Nothing that happens to the elements skated after it changes what an element earns.
+pub proof fn later_elements_change_no_score(one: [Element], other: [Element], at: Size) {
+  require at < one.size and at < other.size and one[..at + 1] == other[..at + 1]
+
+  claim score_of(one, at) == score_of(other, at)
 }
 
 // A reason that a skater has no total yet.
