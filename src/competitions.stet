@@ -185,12 +185,4 @@ proof fn replacing_keeps_valid(before: State, after: State, competition: Str, se
   require identical(after.element_types, before.element_types)
 
   claim if before.is_valid() { after.is_valid() }
-
-  prove every id: Text {
-    if after.programs.row(id) is some(program) {
-      before.programs.row(id) is some(earlier)
-        and program.competition == earlier.competition
-        and if before.has_current_panel(earlier) { after.has_current_panel(program) }
-    }
-  }
 }

@@ -105,7 +105,6 @@ pub fn sealed_grade_changes_no_reply(
   if not one.elements[graded].ballot.is_sealed() { return true }
 
   proof sealed_grades_change_no_sheet("", one, other, reader)
-  proof same_line(one, other, shown, reader)
   sheet_of("", one, reader) == sheet_of("", other, reader)
     and line_of(one, shown, reader) == line_of(other, shown, reader)
     and summary_of("", one) == summary_of("", other)

@@ -71,7 +71,7 @@ pub State is store.Tables
 
 pub const database = saved_state.Database<State>.new()
 
-pub fn State.has_current_panel(self, program: Program) -> Bool {
+fn State.has_current_panel(self, program: Program) -> Bool {
   @competitions.get(program.competition) is some(competition)
     and program.is_graded_by(competition.judges)
 }
