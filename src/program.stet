@@ -93,6 +93,13 @@ pub fn Program.strike(edit self, element_id: Str) {
   _ = @elements.remove(at)
 }
 
+pub fn Program.finish(edit self) {
+  claim self == Program { ..old self, is_finished: true }
+  claim if (old self).has_distinct_ids() { @keeps_order_and_grades(old self) }
+
+  @is_finished = true
+}
+
 pub fn Program.is_missing_grades(self) -> Bool {
   @elements.any(element => element.ballot.is_sealed())
 }

@@ -102,7 +102,8 @@ fn confirm(user: SignedIn<Text>, request: Request, program: Str, sent: Confirmat
 fn finish(user: SignedIn<Text>, request: Request, program: Str) -> Response {
   database.write(request, user, (state, tx) => {
     (viewer, opened) = access.open_program(state, User.writing(tx), program, :call)
-    row = Program { ..opened, is_finished: true }
+    var row = opened
+    row.finish()
     state.programs.put(program, row)
     http.json_of(200, sheet_of(program, row, viewer.reader))
   })

@@ -93,11 +93,6 @@ pub spec fn State.is_valid(self) -> Bool {
 
 pub proof fn new_state_is_valid() { claim State {}.is_valid() }
 
-// Whether `rule` holds of each program that was added or edited.
-fn State.all_saved(self, before: State, rule: fn(Program) -> Bool) -> Bool {
-  @programs.all_changes(before.programs, (_, _, now) => now is not some(program) or rule(program))
-}
-
 // Whether `rule` holds of each program that was edited, as it was and as it is.
 fn State.all_edits(self, before: State, rule: fn(Program, Program) -> Bool) -> Bool {
   @programs.all_changes(before.programs, (_, was, now) => match (was, now) {
@@ -159,9 +154,7 @@ pub State is saved_state.Stored {
     kept_only_unused = tx.keeps_rule("values don't change while an element uses them", only_unused)
     proved require kept_only_unused
 
-    as_supplied = after.all_saved(before, program => after.has_supplied_values(program))
-    tx.guard_rule("an element has its competition's values for its code", as_supplied)
-
+    // Each pass over the programs' changes reads their rows again, so related rules share one.
     called_by_caller = programs.all_changes(before.programs, (_, was, now) => match (was, now) {
       (_, none) => false
       (none, some(program)) =>
@@ -174,38 +167,44 @@ pub State is saved_state.Stored {
       tx.keeps_rule("the organizer adds a program, and only the caller calls it", called_by_caller)
     proved require kept_called_by_caller
 
-    same_skate = after.all_edits(before, (earlier, program) => {
-      program.skater == earlier.skater and program.competition == earlier.competition
+    stays_settled = after.all_edits(before, (earlier, program) => {
+      program.skater == earlier.skater
+        and program.competition == earlier.competition
+        and program.keeps_settled_calls(earlier)
     })
 
-    kept_same_skate = tx.keeps_rule("a program keeps its skater and its competition", same_skate)
-    proved require kept_same_skate
+    kept_stays_settled = tx.keeps_rule(
+      "a program keeps its skater and competition, and only a review renames or strikes an element",
+      stays_settled,
+    )
+    proved require kept_stays_settled
 
-    distinct_ids = after.all_saved(before, program => program.has_distinct_ids())
-    tx.guard_rule("a program has each element once", distinct_ids)
+    // A program is added with no elements, and a grade or a replacement changes no call.
+    as_skated = after.all_edits(before, (earlier, program) => {
+      program.has_same_calls(earlier)
+        or program.has_distinct_ids()
+          and program.keeps_order(earlier)
+          and after.has_supplied_values(program)
+    })
 
-    in_order = after.all_edits(before, (earlier, program) => program.keeps_order(earlier))
-    tx.guard_rule("elements stay in the order skated", in_order)
-
-    only_in_review =
-      after.all_edits(before, (earlier, program) => program.keeps_settled_calls(earlier))
-
-    kept_only_in_review =
-      tx.keeps_rule("only a review renames or strikes an element", only_in_review)
-    proved require kept_only_in_review
+    tx.guard_rule(
+      "each element is listed once, in the order skated, with its code's values",
+      as_skated,
+    )
 
     graded_by_author =
       after.all_edits(before, (earlier, program) => program.grades_may_follow(earlier, tx.user_id))
 
     tx.guard_rule("only its author changes a grade, and only while it's sealed", graded_by_author)
 
-    // The next rule looks only at elements that are still sealed after the change.
-    unsealed_in_full =
-      after.all_edits(before, (earlier, program) => program.unseals_in_full(earlier))
+    // `has_current_panel` looks only at the elements that are still sealed after the change.
+    whole_panel = programs.all_changes(before.programs, (_, was, now) => match (was, now) {
+      (some(earlier), some(program)) =>
+        after.has_current_panel(program) and program.unseals_in_full(earlier)
+      (none, some(program)) => after.has_current_panel(program)
+      (_, none) => true
+    })
 
-    tx.guard_rule("an element is unsealed only by all the judges it waited for", unsealed_in_full)
-
-    whole_panel = after.all_saved(before, program => after.has_current_panel(program))
     panel_passed_on = competitions.all_changes(before.competitions, (id, _, _) => {
       programs
         .all_with_key(it => it.competition, id)
@@ -221,11 +220,8 @@ pub State is saved_state.Stored {
     // The guards that are left are proved too, given that the change starts from a valid state.
     if not tx.skips_proof {
       proved require if before.is_valid() { after.is_valid() }
-      proved require if before.is_valid() { as_supplied }
-      proved require if before.is_valid() { distinct_ids }
-      proved require if before.is_valid() { in_order }
+      proved require if before.is_valid() { as_skated }
       proved require if before.is_valid() { graded_by_author }
-      proved require if before.is_valid() { unsealed_in_full }
       proved require if before.is_valid() { whole_panel and panel_passed_on }
     }
   }
