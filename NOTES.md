@@ -24,6 +24,8 @@ SPEC.md is silent on these. Each has the answer that the service gives today.
 6. Only a competition's technical caller confirms and reviews its elements, and only the organizer
    sets its panel and its values.
 7. A call or a grade that the service has acknowledged survives a crash.
+8. A program keeps its skater and its competition. Each of its elements is listed once, stays in the
+   order skated, and has the organizer's values for its code.
 
 ## Other rules
 - There's one organizer, who runs every competition. To an official with no role in a competition,

@@ -78,26 +78,64 @@ and that competition's caller and judges.
 
 ## What's proved
 
-- Which grade a judge gave makes no difference to any element's line on another reader's score
-  sheet, or to the total, while that element is sealed. It's sealed until every judge on it has
-  graded, and has no mean until then.
+**Sealed grades**
+- Which sealed grades other judges gave makes no difference to the reply to `GET P`, even a refusal.
+  Nor does it to any line, sheet or summary that's made for that reader. Who has graded isn't secret.
+- An element is sealed until every judge on it has graded, and shows no grades, mean or points until
+  then, apart from the reader's own grade.
 - An element has 3 to 15 judges, and none twice. Giving a grade changes only its author's, and
   nothing once the grades are unsealed. No route can act as any judge but the signed-in user.
-- Replacing a judge on an element withdraws only that judge's sealed grade, and never unseals it.
+- Replacing a judge withdraws only that judge's sealed grades, and never unseals an element. It
+  reaches every program in that competition, and none in another.
+
+**Scores**
 - The mean leaves out one highest and one lowest value, is rounded to the nearest hundredth, and lies
   between the second lowest and the second highest. An element earns its base value plus that mean.
 - A jump earns nothing in place of that exactly when it's beyond its cap in the program's order.
-  That never happens to a first attempt, or to anything but a jump.
+  That never happens to a first attempt, or to anything but a jump. As many attempts count as the cap
+  allows, and what's skated later never changes what an element earns.
 - There's a total exactly when the program is finished and no element is under review or missing
-  grades. It's the sum of what the elements earn.
+  grades. Otherwise `held_by` has just the reasons that apply.
+- A line, a sheet and a summary hold those very means, points and totals, and a sheet's lines add up
+  to its total. `GET P` returns the sheet of the stored program.
+
+**Calls and access**
+- Confirming puts the element at its position, and is refused only for a bad position or a full
+  program. Striking removes just that element, and works exactly when it's under review. Both keep
+  the other elements as they were, in order, and replacing a judge changes no call or place.
+- The access check lets just the organizer and a competition's officials read, just its caller call,
+  and just its judges grade. It never refuses them.
+
+**Every route's changes.** No route can break these rules, which are also checked before each save.
+- Only the organizer adds and revokes officials, assigns them, supplies values and adds programs. An
+  official renews only their own token, and never a revoked one.
+- Only the caller changes a program's calls, and only a review renames or strikes an element.
+- A program keeps its skater and its competition, and its elements stay in the order skated.
+- An element has its competition's values for its code, which can't change while it uses them.
+- Only its author gives or changes a grade, and nobody changes an unsealed one.
+- A sealed element waits for the competition's current panel, whose size never changes. It's unsealed
+  only when all of those judges have graded.
+
+### Where the proofs stop
+- They take Stet's store and HTTP library on trust, and say nothing of timing or of a call that
+  panics.
+- The proofs about every route hold for any data that these routes can build from an empty store.
+  Nothing checks older or hand-edited data at startup.
+- They show that routes pass the rules in src/state.stet. That those rules refuse a bad change is
+  tested, by making such changes.
 
 ## What's checked at run time, or only tested
 
-Every change is checked before it's saved: who may make it, that nobody changes another's grade or
-an unsealed one, that a call changes only in a review, that values in use stay fixed, and that a
-sealed element waits for the current panel.
+That a new element's id isn't already in its program is checked on every confirmation. The limits on
+names, codes, grades and values are checked as a request is read.
 
-The rest is only tested: sign-in, who may read a competition, the order in which elements are kept,
-looking up a code's values, putting the results into replies, officials acting at the same time,
-and surviving a crash. The tests compare the server with a plain model, and test/largest.py runs the
-largest competition through the built program.
+The rest is only tested:
+- Sign-in, and that the routes other than `GET P` make the access check before they show anything.
+- That a route accepts a valid request, saves what was asked for, and replies from what it saved.
+- That the lists, and the replies to writes, give away no sealed grade. Two runs that differ in one
+  grade are compared on every route.
+- Writing the replies as JSON, paging, and the limit of 500 programs.
+- Officials acting at the same time, and surviving a crash.
+
+The tests compare two programs' sheets, field by field, with a plain model, on panels of every size.
+test/largest.py runs the largest competition through the built program.
