@@ -1,0 +1,41 @@
+// A request is signed in when its headers arrive, and its sender chooses when its body ends. These
+// scenes take a token away in between.
+import server/scenarios { write }
+import ./rink { open_rink, Person, refusal, signed_in, with_server }
+
+with scenarios
+
+// A request that has been sent, all but the last byte of its body.
+data Held { connection: Text, last_byte: Text }
+
+fn hold(sender: Person, method: Str, path: Str, body: Str) -> Held {
+  connection = "{sender.id} {method} {path}"
+  var head = "{method} {path} HTTP/1.1\r\nhost: localhost\r\ncontent-type: application/json\r\n"
+  for (name, value) in sender.client.headers { head.add("{name}: {value}\r\n") }
+  head.add("content-length: {body.size}\r\n\r\n")
+  expect write(connection, head + body[..body.size - 1], 100ms)[0].end is :gave_up
+  Held { connection, last_byte: body[body.size - 1..] }
+}
+
+fn Held.release(self) -> scenarios.Reply { write(@connection, @last_byte, 1s)[0] }
+
+// Returns the same official, with their new token.
+fn renew(official: Person) -> Person {
+  token = official.client.post("/me/token", "").text_at("token")
+  Person { id: official.id, client: signed_in("renewed", token) }
+}
+
+test "a read that began with a judge's first token doesn't show a grade given after they renew" {
+  with_server(() => {
+    rink = open_rink()
+    program = rink.add_program()
+    jump = rink.confirm(program, "3A")
+
+    spying = hold(rink.judges[0], "GET", program, `{}`)
+    expect renew(rink.judges[0]).grade(jump, 4).status() == 200
+
+    reply = spying.release()
+    expect not reply.contains(`"own_grade":4`)
+    expect refusal(reply) == "401 token_revoked"
+  })
+}
