@@ -1,7 +1,7 @@
 // A request is signed in when its headers arrive, and its sender chooses when its body ends. These
 // scenes take a token away in between.
-import server/scenarios { write }
-import ./rink { open_rink, Person, refusal, signed_in, with_server }
+import server/scenarios { served_routes, write }
+import ./rink { code_json, open_rink, organizer, Person, refusal, signed_in, with_server }
 
 with scenarios
 
@@ -37,5 +37,56 @@ test "a read that began with a judge's first token doesn't show a grade given af
     reply = spying.release()
     expect not reply.contains(`"own_grade":4`)
     expect refusal(reply) == "401 token_revoked"
+  })
+}
+
+// A body that gets past the route's own checks.
+fn body_for(pattern: Str) -> Text {
+  if pattern.ends_with("/grade") { return `{"grade":1}` }
+  if pattern.ends_with("/elements") or pattern.ends_with("/close") { return code_json("3A") }
+  `{}`
+}
+
+// Every other route is held, including any that's added later.
+const not_for_officials: List<Text> = [
+  "GET /healthz",
+  "GET /officials",
+  "POST /officials",
+  "DELETE /officials/:official/token",
+  "POST /competitions",
+  "POST /competitions/:competition/programs",
+  "POST /competitions/:competition/replacements",
+  "PUT /competitions/:competition/element-types/:code",
+]
+
+type Loss = renewed | revoked
+
+test "no route serves a token that stopped working after the request began" {
+  with_server(() => {
+    rink = open_rink()
+    program = rink.add_program()
+    jump = rink.confirm(program, "3A")
+    official = each(rink.caller, rink.judges[0])
+
+    var requests = List<(Text, Held)>()
+    for (method, pattern) in served_routes() {
+      route = "{method} {pattern}"
+      if not_for_officials.has(route) { continue }
+
+      path = pattern
+        .replace("/programs/:program/elements/:element", jump)
+        .replace("/programs/:program", program)
+        .replace("/competitions/:competition", rink.path)
+      requests.push((route, hold(official, method, path, body_for(pattern))))
+    }
+
+    match each(Loss.all) {
+      :renewed => _ = renew(official)
+      :revoked => expect organizer().delete("/officials/{official.id}/token").status() == 204
+    }
+
+    served = requests.filter(((_, held)) => held.release().status() != 401)
+    expect served.map(((route, _)) => route) == []
+    expect requests.size + not_for_officials.size == served_routes().size
   })
 }
