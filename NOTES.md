@@ -26,6 +26,8 @@ SPEC.md is silent on these. Each has the answer that the service gives today.
 7. A call or a grade that the service has acknowledged survives a crash.
 8. A program keeps its skater and its competition. Each of its elements is listed once, stays in the
    order skated, and has the organizer's values for its code.
+9. A token that has been renewed or revoked reads and changes nothing from then on, even in a request
+   that had already begun.
 
 ## Other rules
 - There's one organizer, who runs every competition. To an official with no role in a competition,

@@ -131,6 +131,7 @@ names, codes, grades and values are checked as a request is read.
 
 The rest is only tested:
 - Sign-in, and that the routes other than `GET P` make the access check before they show anything.
+- That every route refuses a token that was renewed or revoked while the request was arriving.
 - That a route accepts a valid request, saves what was asked for, and replies from what it saved.
 - That the lists, and the replies to writes, give away no sealed grade. Two runs that differ in one
   grade are compared on every route.

@@ -1,7 +1,9 @@
 // Who may do what in a competition. An official's role comes from its current assignments alone.
+import codec
 import error
 import server/http { SignedIn }
 import server/private_rows { Reader }
+import server/rules
 import server/saved_state { Tx }
 import ./program { Program }
 import ./state { Competition, organizer_role, State }
@@ -20,8 +22,13 @@ table may(role: Role, action: Action) -> Bool {
 // Who is asking. Only a signed-in request or a change can say.
 pub check User { pub readonly id: Text, pub readonly role: Int }
 
-pub fn User.reading(caller: SignedIn<Text>) -> User {
-  claim result.id == caller.id and result.role == caller.role
+// Sign-in may have been long ago, so the token has to work in the very state that's being read.
+pub fn User.reading(state: State, caller: SignedIn<Text>) -> User {
+  claim if succeeds { result.id == caller.id and result.role == caller.role }
+
+  if not rules.caller(caller).is_key_valid(hash => state.has_token(caller.id, codec.hex(hash))) {
+    fail error.new(401, code: "token_revoked")
+  }
 
   User { id: caller.id, role: caller.role }
 }

@@ -63,7 +63,7 @@ fn create(organizer: Staff<Text>, request: Request, new: NewCompetition) -> Resp
 
 fn list(user: SignedIn<Text>, request: Request, wanted: Wanted) -> Listed<CompetitionView> {
   database.read(request, state => {
-    page = if access.is_organizer(User.reading(user)) {
+    page = if access.is_organizer(User.reading(state, user)) {
       state.competitions.all().page(wanted.from, wanted.limit, (id, row) => view(state, id, row))
     } else {
       own = state.competitions.all_with_key(it => it.official, user.id)
@@ -76,7 +76,8 @@ fn list(user: SignedIn<Text>, request: Request, wanted: Wanted) -> Listed<Compet
 
 fn show(user: SignedIn<Text>, request: Request, competition: Str) -> CompetitionView {
   database.read(request, state => {
-    view(state, competition, access.enter(state, User.reading(user), competition).competition)
+    viewer = access.enter(state, User.reading(state, user), competition)
+    view(state, competition, viewer.competition)
   })
 }
 

@@ -46,7 +46,7 @@ fn list(
   wanted: Wanted,
 ) -> Listed<ElementType> {
   database.read(request, state => {
-    _ = access.enter(state, User.reading(user), competition)
+    _ = access.enter(state, User.reading(state, user), competition)
     rows = state.element_types.all().under(competition)
     page = rows.page(wanted.from, wanted.limit, ((_, code), values) => {
       ElementType { code, values: format.Flat(values) }

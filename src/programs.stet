@@ -2,6 +2,7 @@
 import error
 import json { Json }
 import server/http { Created, Reply, Request, Response, SignedIn, Staff }
+import server/private_rows { read_as }
 import server/saved_state { Tx }
 import server/verbs { Verbs }
 import ./access { Action, User, Viewer }
@@ -10,7 +11,7 @@ import ./paging { Listed, Wanted }
 import ./program { Call, Element, Program }
 import ./scoring { Code, Grade }
 import ./sheet { Line, line_of, Sheet, sheet_of, Summary, summary_of }
-import ./state { database, Name, State }
+import ./state { database, Name, organizer_role, State }
 
 pub fn add_routes(edit router: http.Router<Text>) {
   router.write("POST /competitions/:competition/programs", create)
@@ -53,7 +54,7 @@ fn list(
   wanted: Wanted,
 ) -> Listed<Summary> {
   database.read(request, state => {
-    _ = access.enter(state, User.reading(user), competition)
+    _ = access.enter(state, User.reading(state, user), competition)
     rows = state.programs.all_with_key(it => it.competition, competition)
     page = rows.page(wanted.from, wanted.limit, (id, program) => summary_of(id, program))
     Listed { items: page.items, next: page.next }
@@ -69,11 +70,14 @@ fn show(user: SignedIn<Text>, request: Request, program: Str) -> Sheet {
 pub fn read_sheet(state: State, user: SignedIn<Text>, id: Str) -> Sheet {
   claim if succeeds {
     state.programs.row(id) is some(stored)
-      and result
-        == sheet_of(id, stored, access.enter(state, User.reading(user), stored.competition).reader)
+      and state.competitions.row(stored.competition) is some(competition)
+      and (user.role == organizer_role
+        or competition.caller == user.id
+        or competition.judges.has(user.id))
+      and result == sheet_of(id, stored, read_as(user.id))
   }
 
-  (viewer, row) = access.open_program(state, User.reading(user), id, :read)
+  (viewer, row) = access.open_program(state, User.reading(state, user), id, :read)
   sheet_of(id, row, viewer.reader)
 }
 

@@ -71,6 +71,9 @@ pub State is store.Tables
 
 pub const database = saved_state.Database<State>.new()
 
+// Whether `hash` is that of the official's current token.
+pub fn State.has_token(self, id: Str, hash: Str) -> Bool { @officials.get(id)?.token_hash == hash }
+
 fn State.has_current_panel(self, program: Program) -> Bool {
   @competitions.get(program.competition) is some(competition)
     and program.is_graded_by(competition.judges)
@@ -102,10 +105,10 @@ fn State.all_edits(self, before: State, rule: fn(Program, Program) -> Bool) -> B
 }
 
 pub State is saved_state.Stored {
-  // Stops a request whose token stopped working after the request began.
+  // Stops a change whose token stopped working after its request began. Reads have `User.reading`.
   fn check_caller(self, user: saved_state.AppUser, _now: Moment) {
     hash = user.key_hash else return
-    if @officials.get(user.id)?.token_hash != hash { fail error.new(401, code: "token_revoked") }
+    if not @has_token(user.id, hash) { fail error.new(401, code: "token_revoked") }
   }
 
   // This runs after every change, whichever route made it. If a rule is broken, nothing is saved.
