@@ -1,7 +1,7 @@
 // Officials who act at the same moment, and a server that fails while they do. `simulate` runs each
 // scene many times. With `only: []`, just the order of the server's tasks changes.
 import tasks
-import server/scenarios { Reply }
+import server/scenarios { Reply, stored_rows }
 import ./rink { add_official, code_json, open_rink, organizer, Rink, total, with_server }
 
 with scenarios
@@ -77,3 +77,22 @@ test "whatever fails, what's acknowledged is kept, and a retry doesn't add an el
     expect sheet.int_at("elements.size") == 2 and sheet.json_at("elements.0.points") == "8.80"
   })
 }
+
+// The reply to a write that has an idempotency key is kept for a day, in memory and on disk.
+test "finishing a program over and over doesn't keep a copy of its sheet each time" {
+  with_server(() => {
+    rink = open_rink(panel_size: 15)
+    program = rink.add_program()
+    for _ in 0..50 { _ = rink.confirm(program, "CSp") }
+
+    before = stored_size()
+    for attempt in 0..10 {
+      caller = rink.caller.client.with_header("idempotency-key", "finish-{attempt}")
+      expect caller.post("{program}/finish", "").int_at("elements.size") == 50
+    }
+
+    expect stored_size() - before < 20_000
+  })
+}
+
+fn stored_size() -> Int { stored_rows().sum(row => row.key.size + row.value.size) }
