@@ -2,7 +2,7 @@
 // scene many times. With `only: []`, just the order of the server's tasks changes.
 import tasks
 import server/scenarios { Reply, stored_rows }
-import ./rink { add_official, code_json, open_rink, organizer, Rink, total, with_server }
+import ./rink { add_official, code_json, open_rink, organizer, Rink, Sample, total, with_server }
 
 with scenarios
 
@@ -96,3 +96,26 @@ test "finishing a program over and over doesn't keep a copy of its sheet each ti
 }
 
 fn stored_size() -> Int { stored_rows().sum(row => row.key.size + row.value.size) }
+
+// An official may use 100,000 keys a day, so what each one keeps mustn't grow with the program.
+test "no official's request adds more than 4 KB to the store" {
+  set_time_limit(2m)
+  with_server(() => {
+    rink = open_rink(panel_size: 15)
+    program = rink.add_program()
+    for _ in 0..48 { _ = rink.confirm(program, "CSp") }
+    jump = rink.confirm(program, "3A")
+    rink.grade(jump, [-5; 14])
+    expect rink.open_review(jump).status() == 200
+
+    samples = rink.official_requests(program, jump)
+    Sample { method, path, body } = samples[each(0..samples.size)]
+    before = stored_size()
+    statuses = [rink.caller, rink.judges[14]].map(official => {
+      official.client.with_header("idempotency-key", "once").call(method, path, body).status()
+    })
+
+    expect statuses.any(status => status < 300)
+    expect stored_size() - before < 4_096
+  })
+}

@@ -1,15 +1,16 @@
 // A request is signed in when its headers arrive, and its sender chooses when its body ends. These
 // scenes take a token away in between.
-import server/scenarios { served_routes, write }
-import ./rink { code_json, open_rink, organizer, Person, refusal, signed_in, with_server }
+import server/scenarios { write }
+import ./rink { open_rink, organizer, Person, refusal, Sample, signed_in, with_server }
 
 with scenarios
 
 // A request that has been sent, all but the last byte of its body.
 data Held { connection: Text, last_byte: Text }
 
-fn hold(sender: Person, method: Str, path: Str, body: Str) -> Held {
-  connection = "{sender.id} {method} {path}"
+fn hold(sender: Person, sample: Sample) -> Held {
+  Sample { method, path, body } = sample
+  connection = "{method} {path}"
   var head = "{method} {path} HTTP/1.1\r\nhost: localhost\r\ncontent-type: application/json\r\n"
   for (name, value) in sender.client.headers { head.add("{name}: {value}\r\n") }
   head.add("content-length: {body.size}\r\n\r\n")
@@ -31,7 +32,7 @@ test "a read that began with a judge's first token doesn't show a grade given af
     program = rink.add_program()
     jump = rink.confirm(program, "3A")
 
-    spying = hold(rink.judges[0], "GET", program, `{}`)
+    spying = hold(rink.judges[0], Sample { method: "GET", path: program, body: `{}` })
     expect renew(rink.judges[0]).grade(jump, 4).status() == 200
 
     reply = spying.release()
@@ -39,25 +40,6 @@ test "a read that began with a judge's first token doesn't show a grade given af
     expect refusal(reply) == "401 token_revoked"
   })
 }
-
-// A body that gets past the route's own checks.
-fn body_for(pattern: Str) -> Text {
-  if pattern.ends_with("/grade") { return `{"grade":1}` }
-  if pattern.ends_with("/elements") or pattern.ends_with("/close") { return code_json("3A") }
-  `{}`
-}
-
-// Every other route is held, including any that's added later.
-const not_for_officials: List<Text> = [
-  "GET /healthz",
-  "GET /officials",
-  "POST /officials",
-  "DELETE /officials/:official/token",
-  "POST /competitions",
-  "POST /competitions/:competition/programs",
-  "POST /competitions/:competition/replacements",
-  "PUT /competitions/:competition/element-types/:code",
-]
 
 type Loss = renewed | revoked
 
@@ -68,25 +50,13 @@ test "no route serves a token that stopped working after the request began" {
     jump = rink.confirm(program, "3A")
     official = each(rink.caller, rink.judges[0])
 
-    var requests = List<(Text, Held)>()
-    for (method, pattern) in served_routes() {
-      route = "{method} {pattern}"
-      if not_for_officials.has(route) { continue }
-
-      path = pattern
-        .replace("/programs/:program/elements/:element", jump)
-        .replace("/programs/:program", program)
-        .replace("/competitions/:competition", rink.path)
-      requests.push((route, hold(official, method, path, body_for(pattern))))
-    }
-
+    requests = rink.official_requests(program, jump).map(sample => hold(official, sample))
     match each(Loss.all) {
       :renewed => _ = renew(official)
       :revoked => expect organizer().delete("/officials/{official.id}/token").status() == 204
     }
 
-    served = requests.filter(((_, held)) => held.release().status() != 401)
-    expect served.map(((route, _)) => route) == []
-    expect requests.size + not_for_officials.size == served_routes().size
+    served = requests.filter(held => held.release().status() != 401)
+    expect served.map(held => held.connection) == []
   })
 }

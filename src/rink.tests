@@ -1,6 +1,6 @@
 // Helpers for the scenes, which run the real server on a simulated network, disk and clock.
 import json
-import server/scenarios { Reply, TestClient, as_user }
+import server/scenarios { Reply, TestClient, as_user, served_routes }
 import ./main
 import ./scoring { BaseValue, Cap, GradePoints, Kind, Points, Values }
 
@@ -94,4 +94,37 @@ pub fn total(program: Str) -> Text { organizer().get(program).json_at("total") }
 pub fn Rink.replace(self, absent: Person, substitute: Person) -> Reply {
   body = json.object().put("absent", absent.id).put("substitute", substitute.id).finish()
   organizer().post("{@path}/replacements", body)
+}
+
+pub data Sample { method: Text, path: Text, body: Text }
+
+const not_for_officials: List<Text> = [
+  "GET /healthz",
+  "GET /officials",
+  "POST /officials",
+  "DELETE /officials/:official/token",
+  "POST /competitions",
+  "POST /competitions/:competition/programs",
+  "POST /competitions/:competition/replacements",
+  "PUT /competitions/:competition/element-types/:code",
+]
+
+// A request for each route that a caller or a judge may use, including any that's added later.
+pub fn Rink.official_requests(self, program: Str, element: Str) -> List<Sample> {
+  routes =
+    served_routes().filter(((method, pattern)) => not not_for_officials.has("{method} {pattern}"))
+  expect routes.size >= 12
+  routes.map(((method, pattern)) => {
+    path = pattern
+      .replace("/programs/:program/elements/:element", element)
+      .replace("/programs/:program", program)
+      .replace("/competitions/:competition", @path)
+    Sample { method, path, body: body_for(pattern) }
+  })
+}
+
+fn body_for(pattern: Str) -> Text {
+  if pattern.ends_with("/grade") { return `{"grade":1}` }
+  if pattern.ends_with("/elements") or pattern.ends_with("/close") { return code_json("3A") }
+  `{}`
 }
