@@ -74,7 +74,7 @@ and that competition's caller and judges.
 - A list has `items` and `next`. Pass `?from=NEXT` for the next page, and `limit` for up to 200.
 - A refusal is `{"error": CODE, "message": …}`.
 - Send an `Idempotency-Key` header with a write that you may retry. Without one, confirming an
-  element again adds a second element.
+  element again adds a second element. Finishing ignores the key, and always shows the current sheet.
 
 ## What's proved
 
@@ -137,6 +137,7 @@ The rest is only tested:
   grade are compared on every route.
 - Writing the replies as JSON, paging, and the limit of 500 programs.
 - Officials acting at the same time, and surviving a crash.
+- That no request by a caller or a judge adds more than 4 KB to the stored data.
 
 The tests compare two programs' sheets, field by field, with a plain model, on panels of every size.
 test/largest.py runs the largest competition through the built program.

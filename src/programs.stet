@@ -3,6 +3,7 @@ import error
 import json { Json }
 import server/http { Created, Reply, Request, Response, SignedIn, Staff }
 import server/private_rows { read_as }
+import server/rules
 import server/saved_state { Tx }
 import server/verbs { Verbs }
 import ./access { Action, User, Viewer }
@@ -103,8 +104,9 @@ fn confirm(user: SignedIn<Text>, request: Request, program: Str, sent: Confirmat
   })
 }
 
+// Finishing twice does no harm, and a key would keep a copy of the whole sheet for a day.
 fn finish(user: SignedIn<Text>, request: Request, program: Str) -> Response {
-  database.write(request, user, (state, tx) => {
+  database.write(request, rules.caller(user).ignore_idempotency_key(), (state, tx) => {
     (viewer, opened) = access.open_program(state, User.writing(tx), program, :call)
     var row = opened
     row.finish()

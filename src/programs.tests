@@ -208,3 +208,16 @@ test "a struck element neither holds the total nor counts toward a cap" {
     expect rink.set_values("3A", corrected).status() == 200
   })
 }
+
+test "a retry of finishing shows the sheet as it stands" {
+  with_server(() => {
+    rink = open_rink()
+    program = rink.add_program()
+    jump = rink.confirm(program, "3A")
+    rink.grade(jump, [0, 0, 0])
+    caller = rink.caller.client.with_header("idempotency-key", "finish")
+    expect caller.post("{program}/finish", "").json_at("total") == "8.00"
+    expect rink.open_review(jump).status() == 200
+    expect caller.post("{program}/finish", "").json_at("held_by") == `["under_review"]`
+  })
+}
