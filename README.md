@@ -85,6 +85,8 @@ and that competition's caller and judges.
   then, apart from the reader's own grade.
 - An element has 3 to 15 judges, and none twice. Giving a grade changes only its author's, and
   nothing once the grades are unsealed. No route can act as any judge but the signed-in user.
+- A substitute takes the absent official's place, and everyone else keeps theirs. Replacing the
+  caller changes no program.
 - Replacing a judge withdraws only that judge's sealed grades, and never unseals an element. It
   reaches every program in that competition, and none in another.
 

@@ -102,6 +102,33 @@ fn replace_official(
 fn reassign(edit state: State, competition: Str, replacement: Replacement) -> Competition {
   claim if (old state).is_valid() { state.is_valid() }
 
+  // The substitute takes the absent official's place, and everyone else keeps theirs.
+  spec before = old state
+  claim if succeeds {
+    before.competitions.row(competition) is some(earlier)
+      and state.competitions.row(competition) == result
+      and state.competitions.differs_only_at(before.competitions, competition)
+      and result.name == earlier.name
+      and result.judges == substituted(earlier.judges, replacement.absent, replacement.substitute)
+      and result.caller
+        == if earlier.caller == replacement.absent {
+          replacement.substitute
+        } else {
+          earlier.caller
+        }
+  }
+
+  // A judge's sealed elements are handed over. Replacing the caller changes no program.
+  claim if succeeds and before.competitions.row(competition) is some(earlier) {
+    if earlier.judges.has(replacement.absent) {
+      every id: Text {
+        is_handed_over(before.programs.row(id), state.programs.row(id), competition, replacement)
+      }
+    } else {
+      identical(state.programs, before.programs)
+    }
+  }
+
   Replacement { absent, substitute } = replacement
   var row = error.found(state.competitions.get(competition))
   if not row.has_official(absent) {

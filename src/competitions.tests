@@ -1,5 +1,5 @@
 import server/scenarios
-import ./rink { add_official, code_json, open_rink, organizer, refusal, total, with_server }
+import ./rink { add_official, code_json, open_rink, organizer, Person, refusal, total, with_server }
 
 with scenarios
 
@@ -47,6 +47,23 @@ test "a substitute caller takes over an open review" {
     expect rink.replace(rink.caller, substitute).text_at("caller.name") == "sue"
     expect rink.close_review(jump, "2A").status() == 404
     expect substitute.client.post("{jump}/review/close", code_json("2A")).status() == 200
+  })
+}
+
+test "a replaced official's retry isn't shown the reply that they once got" {
+  with_server(() => {
+    rink = open_rink()
+    jump = rink.confirm(rink.add_program(), "3A")
+    client = rink.judges[0].client.with_header("idempotency-key", "first")
+    absent = Person { ..rink.judges[0], client }
+    for _ in 0..2 { expect absent.grade(jump, 4).int_at("own_grade") == 4 }
+
+    // Another judge's key is their own, even if it's spelled the same.
+    other = rink.judges[1].client.with_header("idempotency-key", "first")
+    expect other.put("{jump}/grade", `{"grade":1}`).int_at("own_grade") == 1
+
+    expect rink.replace(absent, add_official("sue")).status() == 200
+    expect refusal(absent.grade(jump, 4)) == "409 already_done"
   })
 }
 
