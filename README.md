@@ -84,7 +84,8 @@ and that competition's caller and judges.
 - An element is sealed until every judge on it has graded, and shows no grades, mean or points until
   then, apart from the reader's own grade.
 - An element has 3 to 15 judges, and none twice. Giving a grade changes only its author's, and
-  nothing once the grades are unsealed. No route can act as any judge but the signed-in user.
+  nothing once the grades are unsealed. It succeeds only if that's then the author's grade. No route
+  can act as any judge but the signed-in user.
 - A substitute takes the absent official's place, and everyone else keeps theirs. Replacing the
   caller changes no program.
 - Replacing a judge withdraws only that judge's sealed grades, and never unseals an element. It
@@ -99,7 +100,8 @@ and that competition's caller and judges.
 - There's a total exactly when the program is finished and no element is under review or missing
   grades. Otherwise `held_by` has just the reasons that apply.
 - A line, a sheet and a summary hold those very means, points and totals, and a sheet's lines add up
-  to its total. `GET P` returns the sheet of the stored program.
+  to its total. Any sheet that `GET P` returns is the stored program's, made for the signed-in user,
+  who has a role in its competition.
 
 **Calls and access**
 - Confirming puts the element at its position, and is refused only for a bad position or a full

@@ -33,7 +33,11 @@ pub fn Ballot.is_sealed(self) -> Bool {
   not @seats.all(seat => seat.grade is not none)
 }
 
-pub fn Ballot.judges(self) -> List<Text> { @seats.map(seat => seat.judge) }
+pub fn Ballot.judges(self) -> List<Text> {
+  claim 3 <= result.size <= 15
+
+  @seats.map(seat => seat.judge)
+}
 
 // The judges who have yet to grade.
 pub fn Ballot.waiting_for(self) -> List<Text> {
@@ -96,6 +100,9 @@ pub fn Ballot.give(edit self, author: Reader, grade: Grade) {
   claim if (old self).is_sealed() and (old @seats).any(seat => seat.judge == author.owner) {
     succeeds
   }
+
+  // Nobody is told that their grade was taken unless it counts.
+  claim if succeeds { @own_grade(author) == grade }
 
   claim @seats.size == (old @seats).size
   claim if succeeds {

@@ -60,6 +60,15 @@ test "a panel has at least three different judges, and not the caller" with scen
   })
 }
 
+test "a panel has at most 15 judges" with scenarios {
+  with_server(() => {
+    caller = add_official("caller").id
+    judges = List.filled_by(16, i => add_official("judge {i}").id)
+    expect post_competition("Cup", caller, judges).status() == 400
+    expect post_competition("Cup", caller, judges[..15]).status() == 201
+  })
+}
+
 test "officials see only the competitions that they're assigned to" with scenarios {
   with_server(() => {
     (cup, gala) = (open_rink("Cup"), open_rink("Gala"))

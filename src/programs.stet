@@ -63,6 +63,8 @@ fn list(
 }
 
 fn show(user: SignedIn<Text>, request: Request, program: Str) -> Sheet {
+  claim if succeeds { read_sheet(_, user, program) returned result }
+
   database.read(request, state => read_sheet(state, user, program))
 }
 
