@@ -52,4 +52,5 @@ SPEC.md is silent on these. Each has the answer that the service gives today.
 - Values have two decimal places. A base value is 0 to 1,000, and a grade's points are within 1,000
   of zero and never fall as the grade rises.
 - A competition has at most 500 programs, and a program at most 50 elements. A name has at most 200
-  characters, and a code 64 ASCII characters with no spaces.
+  characters, and a code 64 ASCII characters with no spaces. A code goes in a path, so it can't have
+  a slash, or look like the path `.` or `..`.

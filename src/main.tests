@@ -97,6 +97,22 @@ test "the organizer supplies values, which the officials can read" with scenario
   })
 }
 
+test "a code may have any printable character but a slash" with scenarios {
+  with_server(() => {
+    rink = open_rink()
+    values = values_json(:jump, 4, 1)
+    for byte in 33..=126 {
+      code = "3{Char(u8(byte))}T"
+      reply = rink.set_values(code.percent_encode(), values)
+      if code == "3/T" {
+        expect reply.status() == 400
+      } else {
+        expect reply.text_at("code") == code
+      }
+    }
+  })
+}
+
 test "values that can't be scored are refused" with scenarios {
   with_server(() => {
     rink = open_rink()
