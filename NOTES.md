@@ -2,6 +2,18 @@
 
 ## Open questions
 SPEC.md is silent on these. Each has the answer that the service gives today.
+- **Must a judge renew their first token before grading?** No, but they should. The organizer hands
+  it out, and until it's renewed can use it to read that judge's sealed grades or grade for them.
+  Refusing grades until then would close this, and add a step for every judge.
+- **Can an official get a lost token back?** No, even if all they lost was the reply to renewing it.
+  They're added anew and substituted, which withdraws their sealed grades. If the organizer could
+  issue another token, the organizer could also read those grades.
+- **May the caller strike an element whose grades are unsealed?** Yes, in a review. So a caller who
+  has seen the grades can confirm the element again and have it graded afresh, and the sheet keeps
+  no trace of the first grades. The alternative is to refuse that, or to keep struck elements.
+- **Can a slip be undone?** Not these: a program that's finished too early, which then has a total
+  whenever its elements so far are graded; a program that's added by mistake, or its skater's name;
+  and a code's values or cap while any element has that code. Each would need a route of its own.
 - **Is a program over once its elements so far are graded?** No. The caller has to finish it, or a
   skater would have a total halfway through their routine.
 - **What counts as the same jump?** The same code. So `3T` and the combination `3Lz+3T` each have a
@@ -32,8 +44,6 @@ SPEC.md is silent on these. Each has the answer that the service gives today.
 ## Other rules
 - There's one organizer, who runs every competition. To an official with no role in a competition,
   it doesn't exist, and there's no public scoreboard.
-- The organizer sees an official's first token, so a judge should renew theirs before grading. The
-  organizer can't issue another, so someone who loses theirs is added anew and substituted.
 - A panel has 3 to 15 judges, and its size doesn't change. The caller can't also be a judge.
 - A judge may change their grade until the panel's last one is in. Then every grade is shown, with its
   judge, to the organizer and the competition's officials.
@@ -49,6 +59,7 @@ SPEC.md is silent on these. Each has the answer that the service gives today.
 - The caller may open a review or add a missed element after finishing a program. Its total is then
   held again. A finished program with no elements totals 0.
 - A code's values can be corrected only while no element in that competition has that code.
+- An official may use 100,000 idempotency keys a day, and then gets 429 for a new one.
 - Values have two decimal places. A base value is 0 to 1,000, and a grade's points are within 1,000
   of zero and never fall as the grade rises.
 - A competition has at most 500 programs, and a program at most 50 elements. A name has at most 200

@@ -13,6 +13,9 @@ the judges give sealed grades, and a skater's total appears once all of that is 
 The organizer signs in with `ORGANIZER_TOKEN`, which needs at least 16 bytes. The server listens on
 `HOST` and `PORT` (127.0.0.1:8080), and keeps its data in the folder `DATA` (data/).
 
+The organizer sees each official's first token. So at a real competition, each judge should swap
+theirs by `POST /me/token` before grading, or the organizer could read their sealed grades.
+
 This scores one triple Axel:
 
 ```sh
@@ -75,6 +78,7 @@ and that competition's caller and judges.
 - A refusal is `{"error": CODE, "message": …}`.
 - Send an `Idempotency-Key` header with a write that you may retry. Without one, confirming an
   element again adds a second element. Finishing ignores the key, and always shows the current sheet.
+  A token is shown only once, so a retry doesn't bring back one whose reply was lost.
 
 ## What's proved
 
@@ -116,15 +120,17 @@ and that competition's caller and judges.
 - Only the caller changes a program's calls, and only a review renames or strikes an element.
 - A program keeps its skater and its competition, and its elements stay in the order skated.
 - An element has its competition's values for its code, which can't change while it uses them.
-- Only its author gives or changes a grade, and nobody changes an unsealed one.
+- Only its author gives or changes a grade, and nobody changes an unsealed one. But a replacement
+  withdraws sealed grades, and striking an element removes all of its own.
 - A sealed element waits for the competition's current panel, whose size never changes. It's unsealed
   only when all of those judges have graded.
 
 ### Where the proofs stop
 - They take Stet's store and HTTP library on trust, and say nothing of timing or of a call that
   panics.
+- To them, whoever has a judge's current token is that judge.
 - The proofs about every route hold for any data that these routes can build from an empty store.
-  Nothing checks older or hand-edited data at startup.
+  At startup the store refuses damaged files, but nothing checks the stored rules against older data.
 - They show that routes pass the rules in src/state.stet. That those rules refuse a bad change is
   tested, by making such changes.
 
