@@ -1,7 +1,9 @@
 // A request is signed in when its headers arrive, and its sender chooses when its body ends. These
 // scenes take a token away in between.
 import server/scenarios { write }
-import ./rink { open_rink, organizer, Person, refusal, Sample, signed_in, with_server }
+import ./rink {
+  add_official, open_rink, organizer, Person, refusal, rink_with, Sample, signed_in, with_server,
+}
 
 with scenarios
 
@@ -58,5 +60,22 @@ test "no route serves a token that stopped working after the request began" {
 
     served = requests.filter(held => held.release().status() != 401)
     expect served.map(held => held.connection) == []
+  })
+}
+
+test "a judge's first token reads, but doesn't grade" {
+  with_server(() => {
+    ann = add_official("Ann")
+    rink = rink_with(renew(add_official("Tess")), [ann, add_official("Bo"), add_official("Cy")])
+    program = rink.add_program()
+    jump = rink.confirm(program, "3A")
+
+    expect ann.client.get(program).status() == 200
+    reply = ann.grade(jump, 1)
+    expect reply.status() == 403 and reply.text_at("error") == "token_not_renewed"
+    expect ann.client.get(program).text_at("elements.0.waiting_for.0") == ann.id
+
+    expect renew(ann).grade(jump, 1).int_at("own_grade") == 1
+    expect ann.client.get(program).status() == 401
   })
 }

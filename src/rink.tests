@@ -43,7 +43,10 @@ pub fn Rink.set_values(self, code: Str, body: Str) -> Reply {
 // A competition with officials of its own, two jumps and a spin.
 pub fn open_rink(name: Str = "Nationals", panel_size: Size = 3) -> Rink {
   caller = add_official("{name} caller")
-  judges = List.filled_by(panel_size, i => add_official("{name} judge {i}"))
+  rink_with(caller, List.filled_by(panel_size, i => add_official("{name} judge {i}")), name)
+}
+
+pub fn rink_with(caller: Person, judges: List<Person>, name: Str = "Nationals") -> Rink {
   id = post_competition(name, caller.id, judges.map(judge => judge.id)).text_at("id")
   rink = Rink { path: "/competitions/{id}", caller, judges }
   expect rink.set_values("3A", values_json(:jump, 8, 0.8, cap: 1)).status() == 200
