@@ -76,7 +76,12 @@ fn renew_token(caller: SignedIn<Text>, request: Request) -> Response {
     )
     if official.token_hash is none { fail error.new(401, code: "token_revoked") }
 
-    state.officials.put(tx.user_id, Official { ..official, token_hash: codec.hex(token.hash) })
+    state.officials.put(tx.user_id, Official {
+      ..official,
+      token_hash: codec.hex(token.hash),
+      is_renewed: true,
+    })
+
     http.empty(204).with_token("token", token)
   })
 }

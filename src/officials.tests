@@ -1,8 +1,9 @@
 // A request is signed in when its headers arrive, and its sender chooses when its body ends. These
 // scenes take a token away in between.
-import server/scenarios { write }
+import server/scenarios { stored_rows, write }
 import ./rink {
-  add_official, open_rink, organizer, Person, refusal, rink_with, Sample, signed_in, with_server,
+  add_official, invite, open_rink, organizer, Person, refusal, rink_with, Sample, signed_in,
+  with_server,
 }
 
 with scenarios
@@ -22,20 +23,14 @@ fn hold(sender: Person, sample: Sample) -> Held {
 
 fn Held.release(self) -> scenarios.Reply { write(@connection, @last_byte, 1s)[0] }
 
-// Returns the same official, with their new token.
-fn renew(official: Person) -> Person {
-  token = official.client.post("/me/token", "").text_at("token")
-  Person { id: official.id, client: signed_in("renewed", token) }
-}
-
 test "a read that began with a judge's first token doesn't show a grade given after they renew" {
   with_server(() => {
-    rink = open_rink()
+    rink = rink_with(add_official("Tess"), [invite("Ann"), add_official("Bo"), add_official("Cy")])
     program = rink.add_program()
     jump = rink.confirm(program, "3A")
 
     spying = hold(rink.judges[0], Sample { method: "GET", path: program, body: `{}` })
-    expect renew(rink.judges[0]).grade(jump, 4).status() == 200
+    expect rink.judges[0].renew().grade(jump, 4).status() == 200
 
     reply = spying.release()
     expect not reply.contains(`"own_grade":4`)
@@ -54,7 +49,7 @@ test "no route serves a token that stopped working after the request began" {
 
     requests = rink.official_requests(program, jump).map(sample => hold(official, sample))
     match each(Loss.all) {
-      :renewed => _ = renew(official)
+      :renewed => _ = official.renew()
       :revoked => expect organizer().delete("/officials/{official.id}/token").status() == 204
     }
 
@@ -65,8 +60,8 @@ test "no route serves a token that stopped working after the request began" {
 
 test "a judge's first token reads, but doesn't grade" {
   with_server(() => {
-    ann = add_official("Ann")
-    rink = rink_with(renew(add_official("Tess")), [ann, add_official("Bo"), add_official("Cy")])
+    ann = invite("Ann")
+    rink = rink_with(add_official("Tess"), [ann, add_official("Bo"), add_official("Cy")])
     program = rink.add_program()
     jump = rink.confirm(program, "3A")
 
@@ -75,7 +70,31 @@ test "a judge's first token reads, but doesn't grade" {
     expect reply.status() == 403 and reply.text_at("error") == "token_not_renewed"
     expect ann.client.get(program).text_at("elements.0.waiting_for.0") == ann.id
 
-    expect renew(ann).grade(jump, 1).int_at("own_grade") == 1
+    expect ann.renew().grade(jump, 1).int_at("own_grade") == 1
     expect ann.client.get(program).status() == 401
+  })
+}
+
+test "on every route but renewal, a first token reads as a renewed one does, and changes nothing" {
+  with_server(() => {
+    (rink, newcomer) = (open_rink(), invite("Sue"))
+    program = rink.add_program()
+    jump = rink.confirm(program, "3A")
+    expect rink.open_review(jump).status() == 200
+    expect rink.replace(each(rink.caller, rink.judges[0]), newcomer).status() == 200
+
+    samples =
+      rink.official_requests(program, jump).filter(it => not it.path.starts_with("/me/token"))
+    Sample { method, path, body } = samples[each(0..samples.size)]
+    before = stored_rows()
+    first = newcomer.client.call(method, path, body)
+    expect stored_rows() == before
+
+    renewed = newcomer.renew().client.call(method, path, body)
+    if method != "GET" and renewed.status() < 300 {
+      expect refusal(first) == "403 token_not_renewed"
+    } else {
+      expect first.status() == renewed.status() and first.body == renewed.body
+    }
   })
 }

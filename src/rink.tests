@@ -18,10 +18,20 @@ pub fn organizer() -> TestClient { signed_in("organizer", organizer_token) }
 
 pub data Person { id: Text, client: TestClient }
 
-pub fn add_official(name: Str) -> Person {
+// An official who has only their first token.
+pub fn invite(name: Str) -> Person {
   reply = organizer().post("/officials", json.object().put("name", name).finish())
   Person { id: reply.text_at("id"), client: signed_in(name, reply.text_at("token")) }
 }
+
+// Returns the same official, with their new token.
+pub fn Person.renew(self) -> Person {
+  token = @client.post("/me/token", "").text_at("token")
+  Person { id: @id, client: signed_in(@client.name, token) }
+}
+
+// An official who is ready to call or grade.
+pub fn add_official(name: Str) -> Person { invite(name).renew() }
 
 pub fn post_competition(name: Str, caller: Str, judges: List<Text>) -> Reply {
   body = json.object().put("name", name).put("caller", caller).put("judges", judges).finish()

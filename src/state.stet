@@ -13,8 +13,9 @@ pub type Name = Text
 // The role that sign-in gives the organizer. Every other official has role 0.
 pub const organizer_role = 1
 
-// `token_hash` is none once the token has been revoked.
-pub data Official { name: Name, token_hash: Text? }
+// `token_hash` is none once the token has been revoked. Until `is_renewed`, it's the first token,
+// which the organizer was handed.
+pub data Official { name: Name, token_hash: Text?, is_renewed: Bool = false }
 
 pub data OfficialIndexes { token_hash: store.Index<Text> }
 
@@ -74,6 +75,10 @@ pub const database = saved_state.Database<State>.new()
 // Whether `hash` is that of the official's current token.
 pub fn State.has_token(self, id: Str, hash: Str) -> Bool { @officials.get(id)?.token_hash == hash }
 
+pub fn State.has_renewed(self, id: Str) -> Bool {
+  @officials.get(id) is some(official) and official.is_renewed
+}
+
 fn State.has_current_panel(self, program: Program) -> Bool {
   @competitions.get(program.competition) is some(competition)
     and program.is_graded_by(competition.judges)
@@ -119,7 +124,7 @@ pub State is saved_state.Stored {
     // If the organizer could issue a second token, they could sign in as a judge at any time.
     own_token = officials.all_changes(before.officials, (id, was, now) => match (was, now) {
       (_, none) => false
-      (none, some(_)) => is_organizer
+      (none, some(official)) => is_organizer and not official.is_renewed
       (some(earlier), some(official)) => if official.token_hash is none {
         is_organizer
       } else {
@@ -132,6 +137,13 @@ pub State is saved_state.Stored {
       own_token,
     )
     proved require kept_own_token
+
+    // The rules below let the organizer add programs and replace judges, but not call or grade.
+    by_renewed = is_organizer
+      or before.has_renewed(tx.user_id)
+      or programs.all_changes(before.programs, (_, _, _) => false)
+    kept_by_renewed = tx.keeps_rule("an official's first token changes no program", by_renewed)
+    proved require kept_by_renewed
 
     by_organizer = competitions.all_changes(before.competitions, (_, _, _) => is_organizer)
     kept_by_organizer =

@@ -23,7 +23,10 @@ fn starting_state() -> State {
   var state = State {}, done = new_element("done"), begun = new_element("begun")
   for judge in judges { done.ballot.give(read_as(judge), 1) }
   begun.ballot.give(read_as("ann"), 1)
-  state.officials.put("ann", Official { name: "Ann", token_hash: "first" })
+  for id in ["tc", "ann", "bo"] {
+    state.officials.put(id, Official { name: id, token_hash: "{id}'s own", is_renewed: true })
+  }
+
   state.competitions.put("cup", Competition { name: "Cup", caller: "tc", judges })
   state.competitions.put("gala", Competition { name: "Gala", caller: "tc", judges })
   for key in [("cup", "CSp"), ("cup", "USp"), ("gala", "CSp"), ("gala", "LSp")] {
@@ -64,6 +67,8 @@ fn allowed_in_review(make_edit: fn(edit Program)) -> List<Text> {
 test "the organizer adds and revokes officials, who renew their own tokens" {
   renewed = Official { name: "Ann", token_hash: "second" }
   expect allowed(state => state.officials.put("di", renewed)) == ["organizer"]
+  expect allowed(state => state.officials.put("di", Official { ..renewed, is_renewed: true }))
+    .is_empty()
   expect allowed(state => state.officials.put("ann", renewed)) == ["ann"]
   expect allowed(state => state.officials.put("ann", Official { ..renewed, token_hash: none }))
     == ["organizer"]
@@ -72,6 +77,24 @@ test "the organizer adds and revokes officials, who renew their own tokens" {
   var revoked = starting_state()
   revoked.officials.put("ann", Official { ..renewed, token_hash: none })
   expect allowed_from(revoked, state => state.officials.put("ann", renewed)).is_empty()
+}
+
+test "an official's first token changes no program" {
+  var before = starting_state()
+  for id in ["tc", "bo"] {
+    expect before.officials.update(id, row => row.is_renewed = false)
+  }
+
+  expect allowed_from(before, state => {
+    expect state.programs.update("mia", program => program.confirm(new_element("next"), none))
+  }).is_empty()
+
+  expect allowed_from(before, state => {
+    expect state.programs.update(
+      "mia",
+      program => program.elements[1].ballot.give(read_as("bo"), 2),
+    )
+  }).is_empty()
 }
 
 test "only the organizer assigns officials and supplies values, which are fixed once used" {
