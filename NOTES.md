@@ -2,9 +2,6 @@
 
 ## Open questions
 SPEC.md is silent on these. Each has the answer that the service gives today.
-- **Must a judge renew their first token before grading?** No, but they should. The organizer hands
-  it out, and until it's renewed can use it to read that judge's sealed grades or grade for them.
-  Refusing grades until then would close this, and add a step for every judge.
 - **Can an official get a lost token back?** No, even if all they lost was the reply to renewing it.
   They're added anew and substituted, which withdraws their sealed grades. If the organizer could
   issue another token, the organizer could also read those grades.
@@ -40,10 +37,13 @@ SPEC.md is silent on these. Each has the answer that the service gives today.
    order skated, and has the organizer's values for its code.
 9. A token that has been renewed or revoked reads and changes nothing from then on, even in a request
    that had already begun.
+10. No grade or call is accepted from a token that the organizer was handed.
 
 ## Other rules
 - There's one organizer, who runs every competition. To an official with no role in a competition,
   it doesn't exist, and there's no public scoreboard.
+- A first token gets `token_not_renewed` only for a write that its official's role allows, and
+  before the element is looked for. Any other write is refused as it is with a renewed token.
 - A panel has 3 to 15 judges, and its size doesn't change. The caller can't also be a judge.
 - A judge may change their grade until the panel's last one is in. Then every grade is shown, with its
   judge, to the organizer and the competition's officials.

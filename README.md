@@ -13,17 +13,27 @@ the judges give sealed grades, and a skater's total appears once all of that is 
 The organizer signs in with `ORGANIZER_TOKEN`, which needs at least 16 bytes. The server listens on
 `HOST` and `PORT` (127.0.0.1:8080), and keeps its data in the folder `DATA` (data/).
 
-The organizer sees each official's first token. So at a real competition, each judge should swap
-theirs by `POST /me/token` before grading, or the organizer could read their sealed grades.
+The organizer sees each official's first token, so it may only read and renew. A call or a grade
+that's sent with it gets 403 `token_not_renewed`. `GET /officials` shows who is ready, as `is_renewed`.
+
+- **One limit remains.** An organizer could renew a first token themselves, and then act as that
+  official, who would find their first token refused.
+- **Older data doesn't say who has renewed,** so all of its tokens count as first tokens, and every
+  official has to renew before they next call or grade. Its calls and grades stand, and read as
+  before. So until a judge renews, their token still shows the sealed grades that they gave with it.
 
 This scores one triple Axel:
 
 ```sh
 api() { curl -s -X "$2" "127.0.0.1:8080$3" -H "Authorization: Bearer $1" ${4:+--json "$4"}; }
 field() { python3 -c "import json, sys; print(json.load(sys.stdin)['$1'])"; }
-official() { api $ORGANIZER_TOKEN POST /officials "{\"name\": \"$1\"}"; }
-id_of() { echo "$1" | field id; }
-token_of() { echo "$1" | field token; }
+official() {  # Adds an official, renews their token, and prints ID:TOKEN.
+  added=$(api $ORGANIZER_TOKEN POST /officials "{\"name\": \"$1\"}")
+  token=$(api $(echo "$added" | field token) POST /me/token | field token)
+  echo "$(echo "$added" | field id):$token"
+}
+id_of() { echo "${1%:*}"; }
+token_of() { echo "${1#*:}"; }
 
 tess=$(official Tess) ann=$(official Ann) bo=$(official Bo) cy=$(official Cy)
 cup=/competitions/$(api $ORGANIZER_TOKEN POST /competitions '{"name": "Winter Cup",
@@ -50,7 +60,7 @@ and that competition's caller and judges.
 | Route | Who | What it does |
 |-|-|-|
 | `POST /officials` | organizer | Adds `{name}`, and shows their token once |
-| `GET /officials` | organizer | Lists them |
+| `GET /officials` | organizer | Lists them, with `is_renewed` and `is_revoked` |
 | `DELETE /officials/ID/token` | organizer | Revokes their token for good |
 | `POST /me/token` | any official | Swaps their token for a new one |
 | `POST /competitions` | organizer | Adds `{name, caller, judges}`, by officials' ids |
@@ -112,11 +122,12 @@ and that competition's caller and judges.
   program. Striking removes just that element, and works exactly when it's under review. Both keep
   the other elements as they were, in order, and replacing a judge changes no call or place.
 - The access check lets just the organizer and a competition's officials read, just its caller call,
-  and just its judges grade. It never refuses them.
+  and just its judges grade. It refuses them only a call or a grade before they have renewed.
 
 **Every route's changes.** No route can break these rules, which are also checked before each save.
 - Only the organizer adds and revokes officials, assigns them, supplies values and adds programs. An
   official renews only their own token, and never a revoked one.
+- An official starts out not renewed, and changes no program until they are.
 - Only the caller changes a program's calls, and only a review renames or strikes an element.
 - A program keeps its skater and its competition, and its elements stay in the order skated.
 - An element has its competition's values for its code, which can't change while it uses them.

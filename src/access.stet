@@ -89,7 +89,8 @@ pub fn open_program(state: State, user: User, id: Str, action: Action) -> (Viewe
           or competition.judges.has(user.id)
         :call => user.role != organizer_role and competition.caller == user.id
         :grade => user.role != organizer_role and competition.judges.has(user.id)
-      })
+      }
+      and (action is :read or state.officials.row(user.id)?.is_renewed == true))
 
   claim if succeeds { state.programs.row(id) == result.1 }
 
@@ -99,5 +100,14 @@ pub fn open_program(state: State, user: User, id: Str, action: Action) -> (Viewe
     fail error.forbidden("Your role in this competition doesn't allow that.", code: "not_allowed")
   }
 
+  if action is not :read { check_renewed(state, user) }
+
   (viewer, program)
+}
+
+// The organizer was handed an official's first token, so it may only read and renew.
+fn check_renewed(state: State, user: User) {
+  if not state.has_renewed(user.id) {
+    fail error.forbidden("A first token may only read and renew.", code: "token_not_renewed")
+  }
 }

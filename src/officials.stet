@@ -32,7 +32,12 @@ pub fn sign_in(request: http.SignInRequest, organizer_token: keys.Key) -> auth.S
 }
 
 data NewOfficial is Json { name: Name }
-data OfficialView is Json { id: Text, name: Text, is_revoked: Bool = false }
+data OfficialView is Json { id: Text, name: Text, is_revoked: Bool, is_renewed: Bool }
+
+fn view(id: Str, official: Official) -> OfficialView {
+  Official { name, token_hash, is_renewed, .. } = official
+  OfficialView { id, name, is_revoked: token_hash is none, is_renewed }
+}
 
 // The reply is the only place where the new token is ever shown.
 fn add(organizer: Staff<Text>, request: Request, new: NewOfficial) -> Response {
@@ -40,17 +45,15 @@ fn add(organizer: Staff<Text>, request: Request, new: NewOfficial) -> Response {
   database.write(request, organizer, (state, tx) => {
     access.check_organizer(tx)
     id = tx.new_id()
-    state.officials.insert(id, Official { name: new.name, token_hash: codec.hex(token.hash) })
-    Created(OfficialView { id, name: new.name }).respond().with_token("token", token)
+    official = Official { name: new.name, token_hash: codec.hex(token.hash) }
+    state.officials.insert(id, official)
+    Created(view(id, official)).respond().with_token("token", token)
   })
 }
 
 fn list(_: Staff<Text>, request: Request, wanted: Wanted) -> Listed<OfficialView> {
   database.read(request, state => {
-    page = state.officials.all().page(wanted.from, wanted.limit, (id, official) => {
-      OfficialView { id, name: official.name, is_revoked: official.token_hash is none }
-    })
-
+    page = state.officials.all().page(wanted.from, wanted.limit, (id, row) => view(id, row))
     Listed { items: page.items, next: page.next }
   })
 }

@@ -1,14 +1,14 @@
-// A request is signed in when its headers arrive, and its sender chooses when its body ends. These
-// scenes take a token away in between.
+import json
 import server/scenarios { stored_rows, write }
 import ./rink {
-  add_official, invite, open_rink, organizer, Person, refusal, rink_with, Sample, signed_in,
-  with_server,
+  add_official, code_json, invite, open_rink, organizer, Person, refusal, rink_with, Sample,
+  signed_in, with_server,
 }
 
 with scenarios
 
-// A request that has been sent, all but the last byte of its body.
+// A request that has been sent, all but the last byte of its body. It was signed in when its
+// headers arrived, so a scene can take its token away before it ends.
 data Held { connection: Text, last_byte: Text }
 
 fn hold(sender: Person, sample: Sample) -> Held {
@@ -58,6 +58,14 @@ test "no route serves a token that stopped working after the request began" {
   })
 }
 
+data Listing is json.Json { id: Text, is_renewed: Bool }
+
+// As the organizer's list has it.
+fn is_renewed(official: Person) -> Bool {
+  listed = json.decode<List<Listing>>(organizer().get("/officials").json_at("items"))
+  listed.first_where(row => row.id == official.id)?.is_renewed else panic("everyone is listed")
+}
+
 test "a judge's first token reads, but doesn't grade" {
   with_server(() => {
     ann = invite("Ann")
@@ -66,12 +74,30 @@ test "a judge's first token reads, but doesn't grade" {
     jump = rink.confirm(program, "3A")
 
     expect ann.client.get(program).status() == 200
-    reply = ann.grade(jump, 1)
-    expect reply.status() == 403 and reply.text_at("error") == "token_not_renewed"
+    expect refusal(ann.grade(jump, 1)) == "403 token_not_renewed"
     expect ann.client.get(program).text_at("elements.0.waiting_for.0") == ann.id
+    expect not is_renewed(ann)
 
-    expect ann.renew().grade(jump, 1).int_at("own_grade") == 1
+    renewed = ann.renew()
+    expect is_renewed(ann)
+    expect renewed.grade(jump, 1).int_at("own_grade") == 1
     expect ann.client.get(program).status() == 401
+  })
+}
+
+test "a caller's first token doesn't call, and is refused for its role as before" {
+  with_server(() => {
+    tess = invite("Tess")
+    rink = rink_with(tess, ["Ann", "Bo", "Cy"].map(name => add_official(name)))
+    program = rink.add_program()
+    expect refusal(tess.client.post("{program}/elements", code_json("3A")))
+      == "403 token_not_renewed"
+    expect refusal(tess.client.post("{program}/finish", "")) == "403 token_not_renewed"
+    expect refusal(tess.grade("{program}/elements/any", 1)) == "403 not_allowed"
+
+    sheet = tess.client.get(program)
+    expect sheet.json_at("elements") == "[]" and sheet.json_at("held_by") == `["unfinished"]`
+    expect tess.client.post("{open_rink("Gala").add_program()}/finish", "").status() == 404
   })
 }
 

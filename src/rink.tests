@@ -6,8 +6,11 @@ import ./scoring { BaseValue, Cap, GradePoints, Kind, Points, Values }
 
 const organizer_token = "the-organizer-token-for-tests"
 
-pub fn with_server(scene: fn()) {
-  scenarios.run(main.main, settings: ["ORGANIZER_TOKEN={organizer_token}"], scene)
+pub fn with_server(scene: fn()) { with_files([], scene) }
+
+// The server starts on a disk that has these files.
+pub fn with_files(files: [(Str, [u8])], scene: fn()) {
+  scenarios.run(main.main, settings: ["ORGANIZER_TOKEN={organizer_token}"], files: files, scene)
 }
 
 pub fn signed_in(name: Str, token: Str) -> TestClient {

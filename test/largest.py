@@ -35,6 +35,12 @@ def call(token, method, path, body=None, status=200):
     return json.loads(text)
 
 
+def add_official():
+    official = call(ORGANIZER, "POST", "/officials", {"name": "é" * 200}, 201)
+    token = call(official["token"], "POST", "/me/token")["token"]
+    return {"id": official["id"], "token": token}
+
+
 def timed(name, work):
     began = time.monotonic()
     result = work()
@@ -49,9 +55,7 @@ def in_parallel(work, items):
 
 server = start()
 try:
-    caller, substitute, *judges = [
-        call(ORGANIZER, "POST", "/officials", {"name": "é" * 200}, 201) for _ in range(JUDGES + 2)
-    ]
+    caller, substitute, *judges = [add_official() for _ in range(JUDGES + 2)]
     panel = {"name": "Worlds", "caller": caller["id"], "judges": [judge["id"] for judge in judges]}
     competition = "/competitions/" + call(ORGANIZER, "POST", "/competitions", panel, 201)["id"]
     code = "4" * 64

@@ -1,0 +1,2 @@
+
+436083633 4619 16 2 1948
