@@ -124,3 +124,12 @@ test "on every route but renewal, a first token reads as a renewed one does, and
     }
   })
 }
+
+test "asking for a token again, as after a lost reply, gives another" {
+  with_server(() => {
+    ann = invite("Ann")
+    lost = ann.client.post("/me/token", "")
+    again = ann.client.post("/me/token", "")
+    expect again.status() == 200 and again.text_at("token") != lost.text_at("token")
+  })
+}
