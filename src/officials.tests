@@ -133,3 +133,26 @@ test "asking for a token again, as after a lost reply, gives another" {
     expect again.status() == 200 and again.text_at("token") != lost.text_at("token")
   })
 }
+
+// All that an official has after a lost reply is the token that they sent.
+test "whichever route's reply is lost, the token that was sent can still be renewed" {
+  with_server(() => {
+    (rink, newcomer) = (open_rink(), invite("Sue"))
+    program = rink.add_program()
+    jump = rink.confirm(program, "3A")
+    expect rink.open_review(jump).status() == 200
+    expect rink.replace(each(rink.caller, rink.judges[0]), newcomer).status() == 200
+
+    var official = if each(true, false) { newcomer.renew() } else { newcomer }
+    if each(true, false) {
+      official.client = official.client.with_header("idempotency-key", "same")
+    }
+
+    for sample in rink.official_requests(program, jump) {
+      _ = official.client.call(sample.method, sample.path, sample.body)
+      expect official.client.get(program).status() == 200
+    }
+
+    expect official.renew().client.get(program).status() == 200 and is_renewed(official)
+  })
+}
