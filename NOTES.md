@@ -2,9 +2,6 @@
 
 ## Open questions
 SPEC.md is silent on these. Each has the answer that the service gives today.
-- **Can an official get a lost token back?** No, even if all they lost was the reply to renewing it.
-  They're added anew and substituted, which withdraws their sealed grades. If the organizer could
-  issue another token, the organizer could also read those grades.
 - **May the caller strike an element whose grades are unsealed?** Yes, in a review. So a caller who
   has seen the grades can confirm the element again and have it graded afresh, and the sheet keeps
   no trace of the first grades. The alternative is to refuse that, or to keep struck elements.
@@ -35,15 +32,19 @@ SPEC.md is silent on these. Each has the answer that the service gives today.
 7. A call or a grade that the service has acknowledged survives a crash.
 8. A program keeps its skater and its competition. Each of its elements is listed once, stays in the
    order skated, and has the organizer's values for its code.
-9. A token that has been renewed or revoked reads and changes nothing from then on, even in a request
-   that had already begun.
+9. A token that has been replaced, canceled or revoked reads and changes nothing from then on, even
+   in a request that had already begun.
 10. No grade or call is accepted from a token that the organizer was handed.
+11. Whichever reply of a renewal is lost, the official can still complete it unaided.
 
 ## Other rules
 - There's one organizer, who runs every competition. To an official with no role in a competition,
   it doesn't exist, and there's no public scoreboard.
 - A first token gets `token_not_renewed` only for a write that its official's role allows, and
   before the element is looked for. Any other write is refused as it is with a renewed token.
+- A pending token doesn't expire. Revoking leaves `is_renewed` as it was.
+- The organizer can't issue a second token. An official who loses their current one is added anew
+  and substituted, which withdraws their sealed grades.
 - A panel has 3 to 15 judges, and its size doesn't change. The caller can't also be a judge.
 - A judge may change their grade until the panel's last one is in. Then every grade is shown, with its
   judge, to the organizer and the competition's officials.

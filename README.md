@@ -16,6 +16,9 @@ The organizer signs in with `ORGANIZER_TOKEN`, which needs at least 16 bytes. Th
 The organizer sees each official's first token, so it may only read and renew. A call or a grade
 that's sent with it gets 403 `token_not_renewed`. `GET /officials` shows who is ready, as `is_renewed`.
 
+Renewing has two steps, and either can be repeated if its reply is lost. `POST /me/token` returns a
+pending token, which can do nothing but `POST /me/token/confirm`. The old token works until then.
+
 - **One limit remains.** An organizer could renew a first token themselves, and then act as that
   official, who would find their first token refused.
 - **Older data doesn't say who has renewed,** so all of its tokens count as first tokens, and every
@@ -30,6 +33,7 @@ field() { python3 -c "import json, sys; print(json.load(sys.stdin)['$1'])"; }
 official() {  # Adds an official, renews their token, and prints ID:TOKEN.
   added=$(api $ORGANIZER_TOKEN POST /officials "{\"name\": \"$1\"}")
   token=$(api $(echo "$added" | field token) POST /me/token | field token)
+  api $token POST /me/token/confirm
   echo "$(echo "$added" | field id):$token"
 }
 id_of() { echo "${1%:*}"; }
@@ -62,7 +66,8 @@ and that competition's caller and judges.
 | `POST /officials` | organizer | Adds `{name}`, and shows their token once |
 | `GET /officials` | organizer | Lists them, with `is_renewed` and `is_revoked` |
 | `DELETE /officials/ID/token` | organizer | Revokes their token for good |
-| `POST /me/token` | any official | Swaps their token for a new one |
+| `POST /me/token` | any official | Returns a pending token, and cancels any earlier one |
+| `POST /me/token/confirm` | any official | Makes the pending token that it's sent with current. With a current token it changes nothing, and gets 403 if that's a first token |
 | `POST /competitions` | organizer | Adds `{name, caller, judges}`, by officials' ids |
 | `GET /competitions`, `GET C` | assigned | Shows competitions and their officials |
 | `POST C/replacements` | organizer | Replaces a judge or the caller: `{absent, substitute}` |
@@ -88,7 +93,8 @@ and that competition's caller and judges.
 - A refusal is `{"error": CODE, "message": …}`.
 - Send an `Idempotency-Key` header with a write that you may retry. Without one, confirming an
   element again adds a second element. Finishing ignores the key, and always shows the current sheet.
-  A token is shown only once, so a retry doesn't bring back one whose reply was lost.
+  Both steps of a renewal ignore it too. A first token is shown only once, so if the reply to
+  `POST /officials` is lost, add the official again.
 
 ## What's proved
 
@@ -127,7 +133,9 @@ and that competition's caller and judges.
 **Every route's changes.** No route can break these rules, which are also checked before each save.
 - Only the organizer adds and revokes officials, assigns them, supplies values and adds programs. An
   official renews only their own token, and never a revoked one.
-- An official starts out not renewed, and changes no program until they are.
+- An official starts out not renewed, and changes no program until they are. They become renewed
+  only when their pending token becomes current.
+- Nothing but their pending token replaces an official's current one. Revoking removes both.
 - Only the caller changes a program's calls, and only a review renames or strikes an element.
 - A program keeps its skater and its competition, and its elements stay in the order skated.
 - An element has its competition's values for its code, which can't change while it uses them.
@@ -152,7 +160,9 @@ names, codes, grades and values are checked as a request is read.
 
 The rest is only tested:
 - Sign-in, and that the routes other than `GET P` make the access check before they show anything.
-- That every route refuses a token that was renewed or revoked while the request was arriving.
+- That every route refuses a token that stopped working while the request was arriving.
+- That a pending token is confirmed only by a request that's sent with it, and can do nothing else.
+- That a renewal can be completed whichever reply is lost, and that older data opens.
 - That a route accepts a valid request, saves what was asked for, and replies from what it saved.
 - That the lists, and the replies to writes, give away no sealed grade. Two runs that differ in one
   grade are compared on every route.

@@ -106,7 +106,7 @@ pub fn open_program(state: State, user: User, id: Str, action: Action) -> (Viewe
 }
 
 // The organizer was handed an official's first token, so it may only read and renew.
-fn check_renewed(state: State, user: User) {
+pub fn check_renewed(state: State, user: User) {
   if not state.has_renewed(user.id) {
     fail error.forbidden("A first token may only read and renew.", code: "token_not_renewed")
   }

@@ -2,7 +2,10 @@
 // scene many times. With `only: []`, just the order of the server's tasks changes.
 import tasks
 import server/scenarios { Reply, stored_rows }
-import ./rink { add_official, code_json, open_rink, organizer, Rink, Sample, total, with_server }
+import ./rink {
+  add_official, code_json, invite, open_rink, organizer, Person, Rink, Sample, rink_with, signed_in,
+  total, with_server,
+}
 
 with scenarios
 
@@ -75,6 +78,41 @@ test "whatever fails, what's acknowledged is kept, and a retry doesn't add an el
     expect retries == [200, 200, 200, 201]
     sheet = organizer().get(program)
     expect sheet.int_at("elements.size") == 2 and sheet.json_at("elements.0.points") == "8.80"
+  })
+}
+
+test "of two tokens that are asked for at once, just one can be confirmed" {
+  with_server(() => {
+    ann = invite("Ann")
+    statuses = simulate(only: [], () => {
+      pending = tasks.map_index(2, _ => ann.ask_for_token())
+      tasks.map_index(2, i => pending[i].confirm_token().status())
+    })
+
+    expect statuses.sorted() == [204, 401]
+  })
+}
+
+// Sends each step once, and returns the official with their new token if they were shown one.
+fn try_to_renew(official: Person) -> Person? {
+  reply = official.client.post("/me/token", "")
+  if reply.end is not :status(200) { return none }
+
+  pending = Person { ..official, client: signed_in("pending", reply.text_at("token")) }
+  _ = pending.confirm_token()
+  pending
+}
+
+test "whatever fails in a renewal, repeating the last step completes it" {
+  set_time_limit(5m)
+  with_server(() => {
+    ann = invite("Ann")
+    rink = rink_with(add_official("Tess"), [ann, add_official("Bo"), add_official("Cy")])
+    jump = rink.confirm(rink.add_program(), "3A")
+
+    renewed = simulate(() => try_to_renew(ann)) else ann.ask_for_token()
+    expect renewed.confirm_token().status() == 204
+    expect renewed.grade(jump, 1).status() == 200 and ann.grade(jump, 1).status() == 401
   })
 }
 

@@ -22,7 +22,7 @@ test "only the organizer adds officials, whose tokens outlast a crash" with scen
 test "a renewed or revoked token stops working" with scenarios {
   with_server(() => {
     ann = add_official("ann")
-    renewed = signed_in("ann", ann.client.post("/me/token", "").text_at("token"))
+    renewed = ann.renew().client
     expect ann.client.post("/me/token", "").status() == 401
     expect renewed.delete("/officials/{ann.id}/token").status() == 403
     expect organizer().post("/me/token", "").status() == 403

@@ -1,5 +1,5 @@
 import json
-import server/scenarios { stored_rows, write }
+import server/scenarios { kill, served_routes, start, stored_rows, write }
 import ./rink {
   add_official, code_json, invite, open_rink, organizer, Person, refusal, rink_with, Sample,
   signed_in, with_server,
@@ -76,6 +76,7 @@ test "a judge's first token reads, but doesn't grade" {
     expect ann.client.get(program).status() == 200
     expect refusal(ann.grade(jump, 1)) == "403 token_not_renewed"
     expect ann.client.get(program).text_at("elements.0.waiting_for.0") == ann.id
+    expect refusal(ann.confirm_token()) == "403 token_not_renewed"
     expect not is_renewed(ann)
 
     renewed = ann.renew()
@@ -125,12 +126,23 @@ test "on every route but renewal, a first token reads as a renewed one does, and
   })
 }
 
-test "asking for a token again, as after a lost reply, gives another" {
+test "asking for a token again, as after a lost reply, gives another and cancels the first" {
   with_server(() => {
     ann = invite("Ann")
-    lost = ann.client.post("/me/token", "")
-    again = ann.client.post("/me/token", "")
-    expect again.status() == 200 and again.text_at("token") != lost.text_at("token")
+    rink = rink_with(add_official("Tess"), [ann, add_official("Bo"), add_official("Cy")])
+    program = rink.add_program()
+
+    (lost, pending) = (ann.ask_for_token(), ann.ask_for_token())
+    expect lost.confirm_token().status() == 401
+    expect pending.client.get(program).status() == 401
+    expect ann.client.get(program).status() == 200
+    expect refusal(ann.confirm_token()) == "403 token_not_renewed" and not is_renewed(ann)
+
+    kill()
+    start([])
+    for _ in 0..2 { expect pending.confirm_token().status() == 204 }
+    expect pending.client.get(program).status() == 200
+    expect ann.client.post("/me/token", "").status() == 401
   })
 }
 
@@ -154,5 +166,78 @@ test "whichever route's reply is lost, the token that was sent can still be rene
     }
 
     expect official.renew().client.get(program).status() == 200 and is_renewed(official)
+  })
+}
+
+test "a pending token gets 401 on every other route that needs sign-in" {
+  with_server(() => {
+    pending = each(invite("Ann"), add_official("Bo")).ask_for_token()
+    for (method, pattern) in served_routes() {
+      if pattern == "/healthz" or pattern == "/me/token/confirm" { continue }
+      expect pending.client.call(method, pattern.replace(":", ""), `{}`).status() == 401
+    }
+
+    expect pending.confirm_token().status() == 204
+  })
+}
+
+test "confirming with a current token changes nothing, and its key doesn't stop the pending one" {
+  with_server(() => {
+    ann = add_official("Ann")
+    pending = ann.ask_for_token()
+    for (sender, status_of_old) in [(ann, 200), (pending, 401)] {
+      client = sender.client.with_header("idempotency-key", "confirm")
+      expect client.post("/me/token/confirm", "").status() == 204
+      expect ann.client.get("/competitions").status() == status_of_old
+    }
+
+    expect refusal(organizer().post("/me/token/confirm", "")) == "403 not_allowed"
+  })
+}
+
+test "the current token works while another is pending, and revoking ends both" {
+  with_server(() => {
+    rink = open_rink()
+    (program, bo) = (rink.add_program(), rink.judges[1])
+    jump = rink.confirm(program, "3A")
+    expect bo.grade(jump, 2).status() == 200
+    pending = bo.ask_for_token()
+    expect bo.client.get(program).int_at("elements.0.own_grade") == 2
+    expect bo.grade(jump, 3).status() == 200
+
+    expect organizer().delete("/officials/{bo.id}/token").status() == 204
+    for revoked in [bo, pending] {
+      expect revoked.client.get(program).status() == 401 and revoked.confirm_token().status() == 401
+    }
+  })
+}
+
+test "a token that's canceled or revoked while it's being confirmed doesn't become current" {
+  with_server(() => {
+    ann = invite("Ann")
+    pending = ann.ask_for_token()
+    confirming = hold(pending, Sample { method: "POST", path: "/me/token/confirm", body: `{}` })
+    if each(true, false) {
+      _ = ann.ask_for_token()
+    } else {
+      expect organizer().delete("/officials/{ann.id}/token").status() == 204
+    }
+
+    expect confirming.release().status() == 401
+    expect pending.client.get("/competitions").status() == 401 and not is_renewed(ann)
+  })
+}
+
+test "a write that began with a first token isn't shown the reply to a grade given after renewing" {
+  with_server(() => {
+    ann = invite("Ann")
+    rink = rink_with(add_official("Tess"), [ann, add_official("Bo"), add_official("Cy")])
+    path = "{rink.confirm(rink.add_program(), "3A")}/grade"
+    spy = Person { ..ann, client: ann.client.with_header("idempotency-key", "1") }
+    guess = hold(spy, Sample { method: "PUT", path, body: `{"grade":4}` })
+
+    renewed = ann.renew().client.with_header("idempotency-key", "1")
+    expect renewed.put(path, `{"grade":4}`).status() == 200
+    expect refusal(guess.release()) == "401 token_revoked"
   })
 }

@@ -27,10 +27,19 @@ pub fn invite(name: Str) -> Person {
   Person { id: reply.text_at("id"), client: signed_in(name, reply.text_at("token")) }
 }
 
-// Returns the same official, with their new token.
-pub fn Person.renew(self) -> Person {
+// Returns the same official, with a pending token.
+pub fn Person.ask_for_token(self) -> Person {
   token = @client.post("/me/token", "").text_at("token")
   Person { id: @id, client: signed_in(@client.name, token) }
+}
+
+pub fn Person.confirm_token(self) -> Reply { @client.post("/me/token/confirm", "") }
+
+// Returns the same official, with their new token.
+pub fn Person.renew(self) -> Person {
+  renewed = @ask_for_token()
+  expect renewed.confirm_token().status() == 204
+  renewed
 }
 
 // An official who is ready to call or grade.

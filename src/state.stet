@@ -14,14 +14,35 @@ pub type Name = Text
 pub const organizer_role = 1
 
 // `token_hash` is none once the token has been revoked. Until `is_renewed`, it's the first token,
-// which the organizer was handed.
-pub data Official { name: Name, token_hash: Text?, is_renewed: Bool = false }
+// which the organizer was handed. `pending_hash` is that of a new token that awaits confirming.
+pub data Official {
+  name: Name,
+  token_hash: Text?,
+  is_renewed: Bool = false,
+  pending_hash: Text? = none,
+}
 
+// Whether an official may turn their own row into this. If they aren't confirming the pending
+// token, that's all that they can change.
+fn Official.may_follow(self, earlier: Official) -> Bool {
+  asked = Official { ..earlier, pending_hash: @pending_hash }
+  confirmed = Official {
+    ..earlier,
+    token_hash: earlier.pending_hash,
+    is_renewed: true,
+    pending_hash: none,
+  }
+
+  earlier.token_hash is not none and (self == asked or self == confirmed)
+}
+
+// `token_hash` finds an official by their current token or their pending one.
 pub data OfficialIndexes { token_hash: store.Index<Text> }
 
 pub OfficialIndexes is store.Indexes<Text, Official> {
   fn add_keys(edit self, _id: Text, official: Official) {
     if official.token_hash is some(hash) { @token_hash.add_unique(hash) }
+    if official.pending_hash is some(hash) { @token_hash.add_unique(hash) }
   }
 }
 
@@ -111,9 +132,13 @@ fn State.all_edits(self, before: State, rule: fn(Program, Program) -> Bool) -> B
 
 pub State is saved_state.Stored {
   // Stops a change whose token stopped working after its request began. Reads have `User.reading`.
+  // Sign-in lets a pending token reach only the route that confirms it.
   fn check_caller(self, user: saved_state.AppUser, _now: Moment) {
     hash = user.key_hash else return
-    if not @has_token(user.id, hash) { fail error.new(401, code: "token_revoked") }
+    is_pending = @officials.get(user.id)?.pending_hash == hash
+    if not is_pending and not @has_token(user.id, hash) {
+      fail error.new(401, code: "token_revoked")
+    }
   }
 
   // This runs after every change, whichever route made it. If a rule is broken, nothing is saved.
@@ -124,11 +149,12 @@ pub State is saved_state.Stored {
     // If the organizer could issue a second token, they could sign in as a judge at any time.
     own_token = officials.all_changes(before.officials, (id, was, now) => match (was, now) {
       (_, none) => false
-      (none, some(official)) => is_organizer and not official.is_renewed
+      (none, some(official)) =>
+        is_organizer and not official.is_renewed and official.pending_hash is none
       (some(earlier), some(official)) => if official.token_hash is none {
-        is_organizer
+        is_organizer and official == Official { ..earlier, token_hash: none, pending_hash: none }
       } else {
-        id == tx.user_id and earlier.token_hash is not none
+        id == tx.user_id and official.may_follow(earlier)
       }
     })
 

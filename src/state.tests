@@ -64,19 +64,40 @@ fn allowed_in_review(make_edit: fn(edit Program)) -> List<Text> {
   allowed_from(before, state => { expect state.programs.update("mia", make_edit) })
 }
 
+const invited = Official { name: "Ann", token_hash: "first" }
+const asking = Official { ..invited, pending_hash: "second" }
+const renewed = Official { name: "Ann", token_hash: "second", is_renewed: true }
+const revoked = Official { name: "Ann", token_hash: none }
+
+// Returns those who may take Ann's row from `was` to `now`.
+fn allowed_on_ann(was: Official, now: Official) -> List<Text> {
+  var before = starting_state()
+  before.officials.put("ann", was)
+  allowed_from(before, state => state.officials.put("ann", now))
+}
+
 test "the organizer adds and revokes officials, who renew their own tokens" {
-  renewed = Official { name: "Ann", token_hash: "second" }
-  expect allowed(state => state.officials.put("di", renewed)) == ["organizer"]
-  expect allowed(state => state.officials.put("di", Official { ..renewed, is_renewed: true }))
-    .is_empty()
-  expect allowed(state => state.officials.put("ann", renewed)) == ["ann"]
-  expect allowed(state => state.officials.put("ann", Official { ..renewed, token_hash: none }))
-    == ["organizer"]
+  expect allowed(state => state.officials.put("di", invited)) == ["organizer"]
+  for row in [asking, renewed] {
+    expect allowed(state => state.officials.put("di", row)).is_empty()
+  }
+
   expect allowed(state => state.officials.remove("ann")).is_empty()
 
-  var revoked = starting_state()
-  revoked.officials.put("ann", Official { ..renewed, token_hash: none })
-  expect allowed_from(revoked, state => state.officials.put("ann", renewed)).is_empty()
+  expect allowed_on_ann(invited, asking) == ["ann"]
+  expect allowed_on_ann(asking, renewed) == ["ann"]
+  expect allowed_on_ann(asking, revoked) == ["organizer"]
+  expect allowed_on_ann(asking, Official { ..asking, token_hash: none }).is_empty()
+  for row in [invited, renewed, Official { ..revoked, pending_hash: "second" }] {
+    expect allowed_on_ann(revoked, row).is_empty()
+  }
+}
+
+test "only the pending token replaces the current one, and nothing else makes an official renewed" {
+  expect allowed_on_ann(invited, renewed).is_empty()
+  expect allowed_on_ann(asking, Official { ..renewed, token_hash: "third" }).is_empty()
+  expect allowed_on_ann(asking, Official { ..renewed, token_hash: "first" }).is_empty()
+  expect allowed_on_ann(invited, Official { ..asking, is_renewed: true }).is_empty()
 }
 
 test "an official's first token changes no program" {

@@ -32,12 +32,13 @@ def call(token, method, path, body=None, status=200):
     reply = local.connection.getresponse()
     text = reply.read()
     assert reply.status == status, (method, path, reply.status, text)
-    return json.loads(text)
+    return None if status == 204 else json.loads(text)
 
 
 def add_official():
     official = call(ORGANIZER, "POST", "/officials", {"name": "é" * 200}, 201)
     token = call(official["token"], "POST", "/me/token")["token"]
+    call(token, "POST", "/me/token/confirm", status=204)
     return {"id": official["id"], "token": token}
 
 
