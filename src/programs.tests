@@ -1,4 +1,4 @@
-import server/scenarios
+import server/scenarios { kill, start }
 import server/two_worlds
 import ./rink {
   add_official, code_json, open_rink, organizer, refusal, total, values_json, with_server,
@@ -206,6 +206,37 @@ test "a struck element neither holds the total nor counts toward a cap" {
     expect rink.open_review(jump).status() == 200
     expect rink.close_review(jump, "2A").status() == 200
     expect rink.set_values("3A", corrected).status() == 200
+  })
+}
+
+test "an element that's struck after unsealing stays on the sheet with its grades" {
+  with_server(() => {
+    rink = open_rink()
+    program = rink.add_program()
+    first = rink.confirm(program, "3A")
+    rink.grade(first, [1, 2, 5])
+    rink.finish(program)
+    graded = organizer().get(program)
+    expect graded.json_at("total") == "9.60"
+
+    rink.review_and_strike(first)
+    emptied = organizer().get(program)
+    expect emptied.json_at("elements") == "[]" and emptied.json_at("total") == "0.00"
+    (id, grades) = (graded.json_at("elements.0.id"), graded.json_at("elements.0.grades"))
+    expect emptied.body.contains(grades)
+    struck = "[\{\"id\":{id},\"code\":\"3A\",\"grades\":{grades}}]"
+    expect graded.json_at("struck") == "[]" and emptied.json_at("struck") == struck
+
+    rink.grade(rink.confirm(program, "3A"), [-1, -2, -3])
+    regraded = organizer().get(program)
+    expect regraded.int_at("elements.0.position") == 1
+    expect regraded.json_at("elements.0.is_over_cap") == "false" and total(program) == "6.40"
+
+    expect rink.replace(rink.judges[2], add_official("sue")).status() == 200
+    expect organizer().get(program).json_at("struck") == struck
+    kill()
+    start([])
+    expect organizer().get(program).json_at("struck") == struck
   })
 }
 

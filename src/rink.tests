@@ -113,6 +113,11 @@ pub fn Rink.close_review(self, element: Str, code: Str) -> Reply {
   @caller.client.post("{element}/review/close", code_json(code))
 }
 
+pub fn Rink.review_and_strike(self, element: Str) {
+  expect @open_review(element).status() == 200
+  expect @caller.client.delete(element).status() == 204
+}
+
 // The total as JSON, which is "null" while it's held.
 pub fn total(program: Str) -> Text { organizer().get(program).json_at("total") }
 
