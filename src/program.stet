@@ -2,7 +2,7 @@
 part program_rules
 
 import error
-import ./ballot { Ballot }
+import ./ballot { Ballot, Mark }
 import ./panel { Panel, substituted }
 import ./scoring { Code, Values }
 
@@ -30,15 +30,20 @@ pub fn Element.close_review(edit self, take call: Call) {
   @is_under_review = false
 }
 
+// What's kept of an element that was struck after its grades were unsealed.
+pub data Struck { id: Text, code: Code, grades: List<Mark> }
+
 pub const max_elements = 50
 pub type Elements = List<Element> where it.size <= max_elements
 
-// `elements` are in the order skated. `is_finished` is the caller's word that the skate is over.
+// `elements` are in the order skated, and `struck` in the order struck. `is_finished` is the
+// caller's word that the skate is over.
 pub data Program {
   competition: Text,
   skater: Text,
   elements: Elements = [],
   is_finished: Bool = false,
+  struck: List<Struck> = [],
 }
 
 pub fn Program.index_of(self, element_id: Str) -> Size {

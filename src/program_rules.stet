@@ -44,6 +44,7 @@ pub fn Program.keeps_order(self, earlier: Program) -> Bool {
 // Whether the two agree on all that the technical caller decides.
 pub fn Program.has_same_calls(self, other: Program) -> Bool {
   @is_finished == other.is_finished
+    and @struck == other.struck
     and @elements.size == other.elements.size
     and every at in 0..@elements.size { @elements[at].has_same_call(other.elements[at]) }
 }
@@ -58,6 +59,24 @@ pub fn Program.grades_may_follow(self, earlier: Program, user_id: Str) -> Bool {
     some(was) => element.ballot.may_follow(was.ballot, user_id)
     none => element.ballot.is_blank()
   })
+}
+
+// Whether each unsealed element of `earlier` is still here or on record as struck, and that record
+// has only grown, by such elements.
+pub fn Program.keeps_unsealed(self, earlier: Program) -> Bool {
+  known = earlier.struck.size
+  known <= @struck.size
+    and @struck[..known] == earlier.struck
+    and @struck[known..].all(struck => earlier.elements.any(was => struck.records(was)))
+    and earlier.elements.all(was => {
+      was.ballot.is_sealed()
+        or @elements.any(element => element.id == was.id)
+        or @struck.any(struck => struck.records(was))
+    })
+}
+
+fn Struck.records(self, element: Element) -> Bool {
+  @id == element.id and @code == element.call.code and element.ballot.unsealed() == @grades
 }
 
 // Whether each element that has been unsealed since `earlier` has the judges that it waited for.
@@ -81,6 +100,7 @@ pub spec fn Program.keeps_order_and_grades(self, earlier: Program) -> Bool {
     and @keeps_settled_calls(earlier)
     and @keeps_order(earlier)
     and @unseals_in_full(earlier)
+    and @keeps_unsealed(earlier)
     and every user_id: Text { @grades_may_follow(earlier, user_id) }
 }
 
@@ -92,6 +112,7 @@ pub proof fn Program.edits_one(self, earlier: Program, at: Size, user_id: Str) {
   spec (was, now) = (earlier.elements[at], @elements[at])
   spec is_followed = earlier.has_distinct_ids() and now.id == was.id
   claim if is_followed { @has_distinct_ids() and @keeps_order(earlier) }
+  claim if is_followed and @struck == earlier.struck { @keeps_unsealed(earlier) }
   claim if is_followed and now.ballot.may_follow(was.ballot, user_id) {
     @grades_may_follow(earlier, user_id)
   }

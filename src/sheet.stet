@@ -3,7 +3,7 @@
 import json { Json }
 import server/private_rows { Reader }
 import ./ballot { Mark }
-import ./program { Program }
+import ./program { Program, Struck }
 import ./results { Hold, holds_on, is_over_cap, score_of, total_of }
 import ./scoring { Grade, Points }
 
@@ -30,6 +30,7 @@ pub type Sheet {
   pub readonly total: Points?,
   pub readonly held_by: List<Hold>,
   pub readonly elements: List<Line>,
+  pub readonly struck: List<Struck>,
 }
 
 pub Sheet is Json { writes_null = true }
@@ -75,6 +76,7 @@ pub fn sheet_of(id: Str, program: Program, reader: Reader) -> Sheet {
   claim result.total == total_of(program) and result.held_by == holds_on(program)
   claim result.elements.size == program.elements.size
   claim every at, line in result.elements { line == line_of(program, at, reader) }
+  claim result.struck == program.struck
 
   // A total is never shown beside an unsettled line, and never withheld without a reason.
   claim if result.total is not none {
@@ -94,7 +96,32 @@ pub fn sheet_of(id: Str, program: Program, reader: Reader) -> Sheet {
     total: total_of(program),
     held_by: holds_on(program),
     elements: List.filled_by(program.elements.size, at => line_of(program, at, reader)),
+    struck: program.struck,
   }
+}
+
+spec fn Sheet.shows(self, element_id: Str, grades: List<Mark>) -> Bool {
+  @elements.any(line => line.id == element_id and line.grades == grades)
+    or @struck.any(struck => struck.id == element_id and struck.grades == grades)
+}
+
+// Grades that a sheet has shown are still on it after any change that the stored rules allow.
+pub proof fn shown_grades_stay(
+  id: Str,
+  earlier: Program,
+  later: Program,
+  user_id: Str,
+  reader: Reader,
+) {
+  require earlier.has_distinct_ids()
+  require later.grades_may_follow(earlier, user_id) and later.keeps_unsealed(earlier)
+
+  spec (was, now) = (sheet_of(id, earlier, reader), sheet_of(id, later, reader))
+  claim every line in was.elements {
+    if line.grades is some(grades) { now.shows(line.id, grades) }
+  }
+
+  claim every struck in was.struck { now.shows(struck.id, struck.grades) }
 }
 
 // A program's row in a list.

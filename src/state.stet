@@ -198,8 +198,8 @@ pub State is saved_state.Stored {
     // Each pass over the programs' changes reads their rows again, so related rules share one.
     called_by_caller = programs.all_changes(before.programs, (_, was, now) => match (was, now) {
       (_, none) => false
-      (none, some(program)) =>
-        is_organizer and program.elements.is_empty() and not program.is_finished
+      (none, some(program)) => is_organizer
+        and program == Program { competition: program.competition, skater: program.skater }
       (some(earlier), some(program)) => program.has_same_calls(earlier)
         or competitions.get(earlier.competition)?.caller == tx.user_id
     })
@@ -233,10 +233,14 @@ pub State is saved_state.Stored {
       as_skated,
     )
 
-    graded_by_author =
-      after.all_edits(before, (earlier, program) => program.grades_may_follow(earlier, tx.user_id))
+    grades_kept = after.all_edits(before, (earlier, program) => {
+      program.grades_may_follow(earlier, tx.user_id) and program.keeps_unsealed(earlier)
+    })
 
-    tx.guard_rule("only its author changes a grade, and only while it's sealed", graded_by_author)
+    tx.guard_rule(
+      "only its author changes a sealed grade, and an unsealed one stays for good",
+      grades_kept,
+    )
 
     // `has_current_panel` looks only at the elements that are still sealed after the change.
     whole_panel = programs.all_changes(before.programs, (_, was, now) => match (was, now) {
@@ -262,7 +266,7 @@ pub State is saved_state.Stored {
     if not tx.skips_proof {
       proved require if before.is_valid() { after.is_valid() }
       proved require if before.is_valid() { as_skated }
-      proved require if before.is_valid() { graded_by_author }
+      proved require if before.is_valid() { grades_kept }
       proved require if before.is_valid() { whole_panel and panel_passed_on }
     }
   }

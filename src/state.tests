@@ -1,8 +1,8 @@
 // These tests break each rule in `State.rules` on purpose. The routes never do, so nothing else
 // would notice if a rule were weakened or removed.
 import server/private_rows { read_as }
-import ./ballot { Ballot }
-import ./program { Call, Element }
+import ./ballot { Ballot, Mark }
+import ./program { Call, Element, Struck }
 
 const spin = Values { kind: :spin, base_value: 2, grade_points: [0, 0, 0, 0, 0, 0, 0, 0, 0, 0, 0] }
 const judges: Panel = ["ann", "bo", "cy"]
@@ -134,6 +134,11 @@ test "the organizer adds a program, and only the caller calls it" {
     state.programs.put("zoe", Program { competition: "cup", skater: "Zoe", is_finished: true })
   }).is_empty()
 
+  expect allowed(state => {
+    struck = [Struck { id: "made up", code: "CSp", grades: [] }]
+    state.programs.put("zoe", Program { competition: "cup", skater: "Zoe", struck })
+  }).is_empty()
+
   expect allowed_on_program(program => program.confirm(new_element("next"), none)) == ["tc"]
   expect allowed_on_program(program => program.elements[0].is_under_review = true) == ["tc"]
   expect allowed_on_program(program => program.is_finished = true) == ["tc"]
@@ -185,6 +190,36 @@ test "only its author changes a grade, and only while it's sealed" {
   expect allowed_on_program(
     program => program.confirm(Element { ..program.elements[0], id: "next" }, none)
   ).is_empty()
+}
+
+test "an unsealed element leaves a true record when it's struck, which never changes" {
+  grades = judges.map(judge => Mark { judge, grade: 1 })
+  (record, older) =
+    (Struck { id: "done", code: "CSp", grades }, Struck { id: "older", code: "USp", grades })
+  var before = starting_state()
+  expect before.programs.update("mia", program => {
+    program.elements[0].is_under_review = true
+    program.struck = [older]
+  })
+
+  expect allowed_to_strike(before, [older, record]) == ["tc"]
+  expect allowed_to_strike(before, [older]).is_empty()
+  expect allowed_to_strike(before, [record]).is_empty()
+  expect allowed_to_strike(before, [record, older]).is_empty()
+  expect allowed_to_strike(before, [older, Struck { ..record, code: "USp" }]).is_empty()
+  expect allowed_to_strike(before, [older, Struck { ..record, grades: grades[1..] }]).is_empty()
+  expect allowed_to_strike(before, [Struck { ..older, grades: [] }, record]).is_empty()
+  expect allowed_to_strike(before, [older, record, Struck { ..record, id: "begun" }]).is_empty()
+}
+
+// Returns those who may remove Mia's first element, and leave her with this record.
+fn allowed_to_strike(before: State, struck: List<Struck>) -> List<Text> {
+  allowed_from(before, state => {
+    expect state.programs.update("mia", program => {
+      _ = program.elements.remove(0)
+      program.struck = struck
+    })
+  })
 }
 
 test "a sealed element waits for the competition's whole panel" {
