@@ -2,9 +2,6 @@
 
 ## Open questions
 SPEC.md is silent on these. Each has the answer that the service gives today.
-- **May the caller strike an element whose grades are unsealed?** Yes, in a review. So a caller who
-  has seen the grades can confirm the element again and have it graded afresh, and the sheet keeps
-  no trace of the first grades. The alternative is to refuse that, or to keep struck elements.
 - **Can a slip be undone?** Not these: a program that's finished too early, which then has a total
   whenever its elements so far are graded; a program that's added by mistake, or its skater's name;
   and a code's values or cap while any element has that code. Each would need a route of its own.
@@ -36,6 +33,7 @@ SPEC.md is silent on these. Each has the answer that the service gives today.
    in a request that had already begun.
 10. No grade or call is accepted from a token that the organizer was handed.
 11. Whichever reply of a renewal is lost, the official can still complete it unaided.
+12. A grade that has been unsealed stays on its program's sheet, unchanged, for good.
 
 ## Other rules
 - There's one organizer, who runs every competition. To an official with no role in a competition,
@@ -55,11 +53,11 @@ SPEC.md is silent on these. Each has the answer that the service gives today.
 - Revoking a token doesn't take a judge off a panel. Elements wait for them until they're replaced.
 - Judges may grade an element that's under review. Its points, and those of later jumps, follow the
   calls as they stand, so they're provisional until there's a total.
-- A struck element is removed with its grades. It no longer counts toward a cap or holds the total.
 - A jump beyond the cap still has to be graded, since a review may bring it back.
 - The caller may open a review or add a missed element after finishing a program. Its total is then
   held again. A finished program with no elements totals 0.
-- A code's values can be corrected only while no element in that competition has that code.
+- A code's values can be corrected only while no element in that competition has that code. A struck
+  element doesn't count, since it earns nothing.
 - An official may use 100,000 idempotency keys a day, and then gets 429 for a new one.
 - Values have two decimal places. A base value is 0 to 1,000, and a grade's points are within 1,000
   of zero and never fall as the grade rises.

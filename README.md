@@ -89,6 +89,10 @@ and that competition's caller and judges.
 - A held `total` is null, and `held_by` says why: `unfinished`, `under_review` or `missing_grades`.
 - While an element is sealed, its `grades`, `mean` and `points` are null. `waiting_for` names the
   judges who haven't graded, and a judge sees their `own_grade`.
+- A sheet's `struck` lists the elements that were struck after unsealing, in the order struck, each
+  with its `id`, `code` and `grades`. They earn nothing, count toward no cap and hold no total, and
+  their routes answer 404. They do count toward a program's 50 elements. An element that's struck
+  while sealed goes altogether, with its grades unseen.
 - A list has `items` and `next`. Pass `?from=NEXT` for the next page, and `limit` for up to 200.
 - A refusal is `{"error": CODE, "message": …}`.
 - Send an `Idempotency-Key` header with a write that you may retry. Without one, confirming an
@@ -125,8 +129,9 @@ and that competition's caller and judges.
 
 **Calls and access**
 - Confirming puts the element at its position, and is refused only for a bad position or a full
-  program. Striking removes just that element, and works exactly when it's under review. Both keep
-  the other elements as they were, in order, and replacing a judge changes no call or place.
+  program. Striking removes just that element, works exactly when it's under review, and adds it to
+  `struck` exactly when it's unsealed. Both keep the other elements as they were, in order, and
+  replacing a judge changes no call or place.
 - The access check lets just the organizer and a competition's officials read, just its caller call,
   and just its judges grade. It refuses them only a call or a grade before they have renewed.
 
@@ -140,7 +145,9 @@ and that competition's caller and judges.
 - A program keeps its skater and its competition, and its elements stay in the order skated.
 - An element has its competition's values for its code, which can't change while it uses them.
 - Only its author gives or changes a grade, and nobody changes an unsealed one. But a replacement
-  withdraws sealed grades, and striking an element removes all of its own.
+  withdraws sealed grades, and striking a sealed element removes all of its own.
+- Grades that a sheet has shown stay on it, in their element's line or in `struck`. That list only
+  grows, at its end, and only by unsealed elements.
 - A sealed element waits for the competition's current panel, whose size never changes. It's unsealed
   only when all of those judges have graded.
 

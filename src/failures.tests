@@ -49,6 +49,28 @@ test "a judge's last grade either beats their replacement or doesn't count" {
   })
 }
 
+test "a judge's last grade either beats a strike and stays on the sheet, or nothing is shown" {
+  with_server(() => {
+    rink = open_rink()
+    program = rink.add_program()
+    jump = rink.confirm(program, "3A")
+    rink.grade(jump, [0, 4])
+    expect rink.open_review(jump).status() == 200
+
+    replies = simulate(only: [], () => tasks.map_index(2, i => {
+      if i == 0 { rink.judges[2].grade(jump, 1) } else { rink.caller.client.delete(jump) }
+    }))
+
+    expect replies[1].status() == 204
+    sheet = organizer().get(program)
+    if replies[0].status() == 200 {
+      expect sheet.json_at("struck.0.grades") == replies[0].json_at("grades")
+    } else {
+      expect replies[0].status() == 404 and sheet.json_at("struck") == "[]"
+    }
+  })
+}
+
 // The three judges grade the jump while the caller confirms a spin.
 fn act(rink: Rink, program: Str, jump: Str, actor: Int) -> Reply {
   if actor < 3 { return rink.judges[actor].grade(jump, actor) }

@@ -59,7 +59,12 @@ type Steps = List<Step> where it.size <= 20
 // `marks` are by judge.
 data Skated { id: Text, move: Move, marks: Map<Text, Int> = Map(), is_reviewed: Bool = false }
 
-data Routine { path: Text, skated: List<Skated> = [], is_finished: Bool = false }
+data Routine {
+  path: Text,
+  skated: List<Skated> = [],
+  struck: List<Skated> = [],
+  is_finished: Bool = false,
+}
 
 fn Routine.path_of(self, at: Int) -> Text { "{@path}/elements/{@skated[at].id}" }
 
@@ -155,7 +160,10 @@ fn Model.take_step(edit self, step: Step) {
       is_reviewed = routine.skated[pick % count].is_reviewed
       status = @rink.caller.client.delete(routine.path_of(pick % count)).status()
       expect status == if is_reviewed { 204 } else { 409 }
-      if is_reviewed { _ = routine.skated.remove(pick % count) }
+      if not is_reviewed { return }
+
+      element = routine.skated.remove(pick % count)
+      if element.marks.size == panel_size { routine.struck.push(element) }
     }
     :replace(seat) => {
       substitute = @replace(@rink.judges[seat % panel_size])
@@ -223,14 +231,18 @@ fn Model.check_line(self, reply: Reply, line: Str, routine: Routine, at: Int, re
     expect reply.json_at("{line}waiting_for") == json.encode(late)
     expect reply.json_at("{line}grades") == "null"
   } else {
-    shown = json.decode<List<Shown>>(reply.json_at("{line}grades"))
     expect reply.json_at("{line}waiting_for") == "[]"
-    expect shown.size == element.marks.size
-    expect Map.of(shown, mark => (mark.judge, mark.grade)) == element.marks
+    element.check_grades(reply, line)
   }
 }
 
 data Shown is json.Json { judge: Text, grade: Int }
+
+fn Skated.check_grades(self, reply: Reply, line: Str) {
+  shown = json.decode<List<Shown>>(reply.json_at("{line}grades"))
+  expect shown.size == @marks.size
+  expect Map.of(shown, mark => (mark.judge, mark.grade)) == @marks
+}
 
 fn Model.check_total(self, reply: Reply, row: Str, routine: Routine) {
   points = List.filled_by(routine.skated.size, at => @points(routine, at))
@@ -248,6 +260,13 @@ fn Model.check_sheet(self, sheet: Reply, routine: Routine, reader_id: Str) {
   expect sheet.int_at("elements.size") == routine.skated.size
   for at in 0..routine.skated.size { @check_line(sheet, "elements.{at}.", routine, at, reader_id) }
   @check_total(sheet, "", routine)
+
+  expect sheet.int_at("struck.size") == routine.struck.size
+  for at, element in routine.struck {
+    expect sheet.text_at("struck.{at}.id") == element.id
+    expect sheet.text_at("struck.{at}.code") == element.move.code
+    element.check_grades(sheet, "struck.{at}.")
+  }
 }
 
 // Compares both skaters' sheets, and their rows in the list.
@@ -330,6 +349,12 @@ test "it agrees on an eventful competition, with a panel of each size" with scen
     :confirm_at(0, :double),
     :review(2),
     :strike(2),
+
+    // Two graded jumps are struck, the later one first.
+    :review(2),
+    :strike(2),
+    :review(1),
+    :strike(1),
   ]
 
   compare(each(3..=largest_panel), steps)

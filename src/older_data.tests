@@ -23,7 +23,7 @@ test "older data opens with its calls and grades, and all of its tokens are firs
     for (token, grade) in [(ann_token, 1), (bo_token, 2)] {
       sheet = signed_in("judge", token).get(program)
       expect sheet.int_at("elements.0.own_grade") == grade
-      expect sheet.json_at("held_by") == `["missing_grades"]`
+      expect sheet.json_at("held_by") == `["missing_grades"]` and sheet.json_at("struck") == "[]"
     }
 
     jump = "{program}/elements/{jump_id}"

@@ -61,14 +61,14 @@ pub fn Program.confirm(edit self, take element: Element, position: Int?) {
 
   spec before = old @elements
   spec at = (position else before.size + 1) - 1
-  claim succeeds == (before.size < 50 and 0 <= at <= before.size)
+  claim succeeds == (before.size + (old @struck).size < 50 and 0 <= at <= before.size)
   claim @elements == if succeeds { before[..at] + [old element] + before[at..] } else { before }
   claim self == Program { ..old self, elements: @elements }
   claim if (old self).has_distinct_ids() and (old element).ballot.is_blank() {
     @keeps_order_and_grades(old self)
   }
 
-  if @elements.size == max_elements {
+  if @elements.size + @struck.size >= max_elements {
     fail error.conflict("A program has at most {max_elements} elements.", code: "too_many_elements")
   }
 
@@ -81,21 +81,28 @@ pub fn Program.confirm(edit self, take element: Element, position: Int?) {
   @elements.insert(place - 1, element)
 }
 
-// Ends a review that found that the element wasn't performed at all.
+// Ends a review that found that the element wasn't performed at all. Sealed grades go with it,
+// unseen, and unsealed ones are kept.
 pub fn Program.strike(edit self, element_id: Str) {
   spec before = old @elements
   claim match before.find_where(element => element.id == element_id) {
-    some(struck) if before[struck].is_under_review =>
-      succeeds and @elements == before.without(struck)
-    _ => fails and @elements == before
+    some(found) if before[found].is_under_review => succeeds
+      and @elements == before.without(found)
+      and @struck == match before[found].ballot.unsealed() {
+        some(grades) =>
+          old @struck + [Struck { id: element_id, code: before[found].call.code, grades }]
+        none => old @struck
+      }
+    _ => fails and self == old self
   }
 
-  claim self == Program { ..old self, elements: @elements }
+  claim self == Program { ..old self, elements: @elements, struck: @struck }
   claim if (old self).has_distinct_ids() { @keeps_order_and_grades(old self) }
 
   at = @index_of(element_id)
   @elements[at].check_under_review()
-  _ = @elements.remove(at)
+  Element { id, call, ballot, .. } = @elements.remove(at)
+  if ballot.unsealed() is some(grades) { @struck.push(Struck { id, code: call.code, grades }) }
 }
 
 pub fn Program.finish(edit self) {

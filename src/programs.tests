@@ -223,7 +223,6 @@ test "an element that's struck after unsealing stays on the sheet with its grade
     emptied = organizer().get(program)
     expect emptied.json_at("elements") == "[]" and emptied.json_at("total") == "0.00"
     (id, grades) = (graded.json_at("elements.0.id"), graded.json_at("elements.0.grades"))
-    expect emptied.body.contains(grades)
     struck = "[\{\"id\":{id},\"code\":\"3A\",\"grades\":{grades}}]"
     expect graded.json_at("struck") == "[]" and emptied.json_at("struck") == struck
 
@@ -237,6 +236,46 @@ test "an element that's struck after unsealing stays on the sheet with its grade
     kill()
     start([])
     expect organizer().get(program).json_at("struck") == struck
+  })
+}
+
+test "a struck element keeps its last code, has no routes, and doesn't use its values" {
+  with_server(() => {
+    rink = open_rink()
+    program = rink.add_program()
+    jump = rink.confirm(program, "3A")
+    rink.grade(jump, [1, 2, 5])
+    expect rink.open_review(jump).status() == 200 and rink.close_review(jump, "2A").status() == 200
+    rink.review_and_strike(jump)
+
+    expect rink.judges[0].grade(jump, 1).status() == 404
+    expect rink.open_review(jump).status() == 404 and rink.close_review(jump, "3A").status() == 404
+    expect rink.caller.client.delete(jump).status() == 404
+    expect rink.set_values("2A", values_json(:jump, 4, 0.4)).status() == 200
+    expect organizer().get(program).text_at("struck.0.code") == "2A"
+  })
+}
+
+test "a struck element counts toward the limit of 50 only if it was unsealed" {
+  with_server(() => {
+    rink = open_rink()
+    program = rink.add_program()
+    jumps = List.filled_by(50, _ => rink.confirm(program, "3A"))
+    rink.grade(jumps[0], [1, 2, 5])
+    rink.grade(jumps[1], [1, 2])
+    another = rink.caller.client.new_request("POST", "{program}/elements", code_json("3A"))
+
+    rink.review_and_strike(jumps[0])
+    expect refusal(another.send()) == "409 too_many_elements"
+
+    rink.review_and_strike(jumps[1])
+    for reader in [organizer(), rink.caller.client] + rink.judges.map(judge => judge.client) {
+      sheet = reader.get(program)
+      expect sheet.int_at("struck.size") == 1 and jumps[0].ends_with(sheet.text_at("struck.0.id"))
+    }
+
+    expect another.send().status() == 201
+    expect refusal(another.send()) == "409 too_many_elements"
   })
 }
 

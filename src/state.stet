@@ -199,7 +199,9 @@ pub State is saved_state.Stored {
     called_by_caller = programs.all_changes(before.programs, (_, was, now) => match (was, now) {
       (_, none) => false
       (none, some(program)) => is_organizer
-        and program == Program { competition: program.competition, skater: program.skater }
+        and program.elements.is_empty()
+        and program.struck.is_empty()
+        and not program.is_finished
       (some(earlier), some(program)) => program.has_same_calls(earlier)
         or competitions.get(earlier.competition)?.caller == tx.user_id
     })

@@ -81,20 +81,30 @@ try:
     timed("replace a judge", lambda: call(ORGANIZER, "POST", path, replacement))
     judges[0] = substitute
 
-    def grade_all(judge):
-        for element in call(judge["token"], "GET", programs[0])["elements"]:
-            path = f"{programs[0]}/elements/{element['id']}/grade"
-            call(judge["token"], "PUT", path, {"grade": 5})
+    def elements_of(program):
+        lines = call(ORGANIZER, "GET", program)["elements"]
+        return [f"{program}/elements/{line['id']}" for line in lines]
 
-    timed("grade a program", lambda: in_parallel(grade_all, judges))
+    def grade_all(judge):
+        for element in elements_of(programs[0]) + elements_of(programs[1]):
+            call(judge["token"], "PUT", f"{element}/grade", {"grade": 5})
+
+    def strike(element):
+        call(caller["token"], "POST", f"{element}/review")
+        call(caller["token"], "DELETE", element, status=204)
+
+    timed("grade two programs", lambda: in_parallel(grade_all, judges))
+    timed("strike all of one", lambda: in_parallel(strike, elements_of(programs[1])))
 
     server.kill()
     server.wait()
     server = timed("restart", start)
     assert call(ORGANIZER, "GET", programs[0])["total"] == 2000 * (ELEMENTS - 1)
+    struck = call(ORGANIZER, "GET", programs[1])["struck"]
+    assert [len(element["grades"]) for element in struck] == [JUDGES] * ELEMENTS
     path = f"{competition}/programs?limit=200"
     page = timed("list programs", lambda: call(ORGANIZER, "GET", path))
-    assert sum(program["total"] is not None for program in page["items"]) == 1
+    assert sum(program["total"] is not None for program in page["items"]) == 2
 
     server.terminate()
     assert server.wait(30) == 0, "the server didn't stop cleanly"
