@@ -291,3 +291,34 @@ test "a retry of finishing shows the sheet as it stands" {
     expect caller.post("{program}/finish", "").json_at("held_by") == `["under_review"]`
   })
 }
+
+test "the caller can take back finishing a program" {
+  with_server(() => {
+    rink = open_rink()
+    program = rink.add_program()
+    rink.finish(program)
+    expect total(program) == "0.00"
+
+    for client in [rink.judges[0].client, organizer()] {
+      expect refusal(client.delete("{program}/finish")) == "403 not_allowed"
+    }
+
+    expect open_rink("Gala").caller.client.delete("{program}/finish").status() == 404
+    expect total(program) == "0.00"
+
+    for _ in 0..2 {
+      expect rink.caller.client.delete("{program}/finish").status() == 204
+    }
+
+    for (path, row) in [(program, ""), ("{rink.path}/programs", "items.0.")] {
+      reply = organizer().get(path)
+      expect reply.json_at("{row}total") == "null"
+      expect reply.json_at("{row}held_by") == `["unfinished"]`
+    }
+
+    rink.grade(rink.confirm(program, "3A"), [1, 2, 5])
+    expect total(program) == "null"
+    rink.finish(program)
+    expect total(program) == "9.60"
+  })
+}
