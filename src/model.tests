@@ -51,6 +51,7 @@ type Step =
   | replace(Seat)
   | replace_caller
   | finish
+  | unfinish
   | switch_skater
   | crash
 
@@ -178,6 +179,10 @@ fn Model.take_step(edit self, step: Step) {
       expect reply.status() == 200
       @routines[@on_ice].is_finished = true
       @check_sheet(reply, @routines[@on_ice], @rink.caller.id)
+    }
+    :unfinish => {
+      expect @rink.caller.client.delete("{@routines[@on_ice].path}/finish").status() == 204
+      @routines[@on_ice].is_finished = false
     }
     :switch_skater => @on_ice = 1 - @on_ice
     :crash => {
@@ -355,6 +360,12 @@ test "it agrees on an eventful competition, with a panel of each size" with scen
     :strike(2),
     :review(1),
     :strike(1),
+
+    // Taking back the finish leaves the calls, the grades and an open review as they are.
+    :grade_all(0, mixed),
+    :grade_all_but(1, 0, poor),
+    :review(1),
+    :unfinish,
   ]
 
   compare(each(3..=largest_panel), steps)
