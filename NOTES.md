@@ -1,18 +1,9 @@
 # Notes
 
 ## Open questions
-SPEC.md is silent on these. Each has the answer that the service gives today.
-- **Can a slip be undone?** Not these: a program that's finished too early, which then has a total
-  whenever its elements so far are graded; a program that's added by mistake, or its skater's name;
-  and a code's values or cap while any element has that code. Each would need a route of its own.
-- **Is a program over once its elements so far are graded?** No. The caller has to finish it, or a
-  skater would have a total halfway through their routine.
-- **What counts as the same jump?** The same code. So `3T` and the combination `3Lz+3T` each have a
-  cap of their own, and neither counts toward the other's.
-- **May judges grade again after a review renames an element?** Only while its grades are still
-  sealed. The grades stand, and are worth the new element's points.
-- **May an element earn less than nothing?** Yes, if the organizer's points for a bad grade take
-  away more than the base value. Nothing is cut off at zero.
+Each has the answer that the service gives today.
+- **Is a code in use if only struck elements have it?** No, so its values can be corrected. A struck
+  element earns nothing, and shows no values.
 
 ## Rules that must always hold
 1. Nobody else sees my grade, or a mean made from it, until the whole panel has graded that element.
@@ -53,11 +44,17 @@ SPEC.md is silent on these. Each has the answer that the service gives today.
 - Revoking a token doesn't take a judge off a panel. Elements wait for them until they're replaced.
 - Judges may grade an element that's under review. Its points, and those of later jumps, follow the
   calls as they stand, so they're provisional until there's a total.
+- Grades stand after a review renames an element, and are worth the new element's points.
+- The same jump means the same code. So `3T` and the combination `3Lz+3T` each have a cap of their
+  own, and neither counts toward the other's.
+- An element may earn less than nothing, if a bad grade takes away more than its base value.
 - A jump beyond the cap still has to be graded, since a review may bring it back.
+- A total waits for the caller to finish the program. They may take that back at any time, and its
+  calls and grades stay.
+- A program can't be removed or renamed.
 - The caller may open a review or add a missed element after finishing a program. Its total is then
   held again. A finished program with no elements totals 0.
-- A code's values can be corrected only while no element in that competition has that code. A struck
-  element doesn't count, since it earns nothing.
+- A code's values can be corrected only while no element in that competition has that code.
 - An official may use 100,000 idempotency keys a day, and then gets 429 for a new one.
 - Values have two decimal places. A base value is 0 to 1,000, and a grade's points are within 1,000
   of zero and never fall as the grade rises.

@@ -78,6 +78,7 @@ and that competition's caller and judges.
 | `GET P` | assigned | Shows the score sheet |
 | `POST P/elements` | caller | Confirms `{code, position?}`, at the end unless a position is given |
 | `POST P/finish` | caller | Says that the skate is over |
+| `DELETE P/finish` | caller | Makes the program unfinished again, and keeps its calls and grades |
 | `PUT E/grade` | judge | Gives `{grade}`, a whole number from -5 to 5 |
 | `POST E/review` | caller | Puts the element under review |
 | `POST E/review/close` | caller | Ends the review with `{code}`, the same or a new one |
@@ -132,6 +133,7 @@ and that competition's caller and judges.
   program. Striking removes just that element, works exactly when it's under review, and adds it to
   `struck` exactly when it's unsealed. Both keep the other elements as they were, in order, and
   replacing a judge changes no call or place.
+- Finishing a program, or taking that back, changes nothing else in it.
 - The access check lets just the organizer and a competition's officials read, just its caller call,
   and just its judges grade. It refuses them only a call or a grade before they have renewed.
 

@@ -112,6 +112,13 @@ pub fn Program.finish(edit self) {
   @is_finished = true
 }
 
+pub fn Program.unfinish(edit self) {
+  claim self == Program { ..old self, is_finished: false }
+  claim if (old self).has_distinct_ids() { @keeps_order_and_grades(old self) }
+
+  @is_finished = false
+}
+
 pub fn Program.is_missing_grades(self) -> Bool {
   @elements.any(element => element.ballot.is_sealed())
 }

@@ -20,6 +20,7 @@ pub fn add_routes(edit router: http.Router<Text>) {
   router.read("GET /programs/:program", show)
   router.write("POST /programs/:program/elements", confirm)
   router.write("POST /programs/:program/finish", finish)
+  router.write("DELETE /programs/:program/finish", unfinish)
   router.write("PUT /programs/:program/elements/:element/grade", grade)
   router.write("POST /programs/:program/elements/:element/review", open_review)
   router.write("POST /programs/:program/elements/:element/review/close", close_review)
@@ -114,6 +115,16 @@ fn finish(user: SignedIn<Text>, request: Request, program: Str) -> Response {
     row.finish()
     state.programs.put(program, row)
     http.json_of(200, sheet_of(program, row, viewer.reader))
+  })
+}
+
+fn unfinish(user: SignedIn<Text>, request: Request, program: Str) -> Response {
+  database.write(request, user, (state, tx) => {
+    (_, opened) = access.open_program(state, User.writing(tx), program, :call)
+    var row = opened
+    row.unfinish()
+    state.programs.put(program, row)
+    http.empty(204)
   })
 }
 
