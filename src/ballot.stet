@@ -23,6 +23,7 @@ pub Ballot is Equal
 pub fn Ballot.new(judges: Panel) -> Ballot {
   claim result.seats.size == judges.size
   claim every i in 0..judges.size { result.seats[i] == Seat { judge: judges[i], grade: none } }
+  claim result.judges() == judges
 
   Ballot { seats: judges.map(judge => Seat { judge }) }
 }

@@ -68,6 +68,12 @@ pub fn Program.confirm(edit self, take element: Element, position: Int?) {
     @keeps_order_and_grades(old self)
   }
 
+  claim every judges: Panel {
+    if (old self).is_graded_by(judges) and (old element).ballot.judges() == judges {
+      @is_graded_by(judges)
+    }
+  }
+
   if @elements.size + @struck.size >= max_elements {
     fail error.conflict("A program has at most {max_elements} elements.", code: "too_many_elements")
   }
