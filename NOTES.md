@@ -4,6 +4,9 @@
 Each has the answer that the service gives today.
 - **Is a code in use if only struck elements have it?** No, so its values can be corrected. A struck
   element earns nothing, and shows no values.
+- **What if a first token retries a write that the older server accepted?** With the same idempotency
+  key, within a day, it gets the first reply and not `token_not_renewed`, since that call or grade
+  stands. Nothing changes either way.
 
 ## Rules that must always hold
 1. Nobody else sees my grade, or a mean made from it, until the whole panel has graded that element.

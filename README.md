@@ -14,7 +14,7 @@ The organizer signs in with `ORGANIZER_TOKEN`, which needs at least 16 bytes. Th
 `HOST` and `PORT` (127.0.0.1:8080), and keeps its data in the folder `DATA` (data/).
 
 The organizer sees each official's first token, so it may only read and renew. A call or a grade
-that's sent with it gets 403 `token_not_renewed`. `GET /officials` shows who is ready, as `is_renewed`.
+that's sent with it gets 403 `token_not_renewed`. `GET /officials` shows each one's `is_renewed`.
 
 Renewing has two steps, and either can be repeated if its reply is lost. `POST /me/token` returns a
 pending token, which can do nothing but `POST /me/token/confirm`. The old token works until then.
@@ -23,7 +23,8 @@ pending token, which can do nothing but `POST /me/token/confirm`. The old token 
   official, who would find their first token refused.
 - **Older data doesn't say who has renewed,** so all of its tokens count as first tokens, and every
   official has to renew before they next call or grade. Its calls and grades stand, and read as
-  before. So until a judge renews, their token still shows the sealed grades that they gave with it.
+  before. So until a judge renews, their token still shows their sealed grades. An older build can't
+  open the data once anyone has begun to renew.
 
 This scores one triple Axel:
 
@@ -156,7 +157,8 @@ and that competition's caller and judges.
 ### Where the proofs stop
 - They take Stet's store and HTTP library on trust, and say nothing of timing or of a call that
   panics.
-- To them, whoever has a judge's current token is that judge.
+- To them, whoever signs in as a judge is that judge. They don't see which token a request has, so
+  that a first token stops working once it's replaced is only tested.
 - The proofs about every route hold for any data that these routes can build from an empty store.
   At startup the store refuses damaged files, but nothing checks the stored rules against older data.
 - They show that routes pass the rules in src/state.stet. That those rules refuse a bad change is

@@ -22,8 +22,7 @@ pub data Official {
   pending_hash: Text? = none,
 }
 
-// Whether an official may turn their own row into this. If they aren't confirming the pending
-// token, that's all that they can change.
+// Whether an official may turn their own row into this, by asking for a token or confirming it.
 fn Official.may_follow(self, earlier: Official) -> Bool {
   asked = Official { ..earlier, pending_hash: @pending_hash }
   confirmed = Official {
