@@ -1,12 +1,7 @@
 # Notes
 
 ## Open questions
-Each has the answer that the service gives today.
-- **Is a code in use if only struck elements have it?** No, so its values can be corrected. A struck
-  element earns nothing, and shows no values.
-- **What if a first token retries a write that the older server accepted?** With the same idempotency
-  key, within a day, it gets the first reply and not `token_not_renewed`, since that call or grade
-  stands. Nothing changes either way.
+There are none.
 
 ## Rules that must always hold
 1. Nobody else sees my grade, or a mean made from it, until the whole panel has graded that element.
@@ -14,26 +9,33 @@ Each has the answer that the service gives today.
    nobody can change them.
 3. An element earns its base value plus the mean of its grades' points, without one highest and one
    lowest. No single judge can pull it outside what the others gave.
-4. Jumps beyond the cap earn nothing, counted in the order skated and by their names as they stand
-   after any review. No other element loses its points.
+4. However a jump is combined or varied, exactly its earliest attempts score, as many as its cap
+   allows. They're counted in the order skated, left to right within a combination, and by their
+   names as they stand after any review. Nothing else loses its points.
 5. A skater has no total while any element is under review or missing grades. A total is the sum of
    what the elements earn.
 6. Only a competition's technical caller confirms and reviews its elements, and only the organizer
    sets its panel and its values.
 7. A call or a grade that the service has acknowledged survives a crash.
 8. A program keeps its skater and its competition. Each of its elements is listed once, stays in the
-   order skated, and has the organizer's values for its code.
+   order skated, and has the organizer's values for its code, or for each jump that it combines.
 9. A token that has been replaced, canceled or revoked reads and changes nothing from then on, even
    in a request that had already begun.
 10. No grade or call is accepted from a token that the organizer was handed.
 11. Whichever reply of a renewal is lost, the official can still complete it unaided.
 12. A grade that has been unsealed stays on its program's sheet, unchanged, for good.
+13. A jump beyond its cap adds nothing to a skater's total, by its base value or by its points for
+    grades.
+14. Nothing that the organizer does to values changes what a confirmed element earns.
+15. A variant counts as another jump of its competition, which isn't itself a variant.
 
 ## Other rules
 - There's one organizer, who runs every competition. To an official with no role in a competition,
   it doesn't exist, and there's no public scoreboard.
 - A first token gets `token_not_renewed` only for a write that its official's role allows, and
   before the element is looked for. Any other write is refused as it is with a renewed token.
+- A retry of a write that an older server accepted gets its first reply, if it has the same
+  idempotency key and comes within a day. That's so even with a first token, and it changes nothing.
 - A pending token doesn't expire. Revoking leaves `is_renewed` as it was.
 - The organizer can't issue a second token. An official who loses their current one is added anew
   and substituted, which withdraws their sealed grades.
@@ -48,8 +50,16 @@ Each has the answer that the service gives today.
 - Judges may grade an element that's under review. Its points, and those of later jumps, follow the
   calls as they stand, so they're provisional until there's a total.
 - Grades stand after a review renames an element, and are worth the new element's points.
-- The same jump means the same code. So `3T` and the combination `3Lz+3T` each have a cap of their
-  own, and neither counts toward the other's.
+- A variant earns by its own values, but it's an attempt at the jump that it counts as, under that
+  jump's cap. Only a jump can be a variant, and it has no cap of its own.
+- A combination is two or three jumps' codes joined by `+`. It's one element, with one grade from each
+  judge. A code that has values of its own is never split, and any other is split at every `+`.
+- A jump counts toward its cap while it's sealed or under review, but not once it's struck.
+- A combination's base value is the sum of its jumps that are within their caps, even above 1,000. Its
+  grades are worth the points of the one of those with the highest base value, the earliest on a tie.
+  So reviewing an earlier element can change a later one's mean.
+- A line is over its cap only if all of its jumps are. It then earns nothing, and its base value and
+  mean are worked out from all of them.
 - An element may earn less than nothing, if a bad grade takes away more than its base value.
 - A jump beyond the cap still has to be graded, since a review may bring it back.
 - A total waits for the caller to finish the program. They may take that back at any time, and its
@@ -57,7 +67,10 @@ Each has the answer that the service gives today.
 - A program can't be removed or renamed.
 - The caller may open a review or add a missed element after finishing a program. Its total is then
   held again. A finished program with no elements totals 0.
-- A code's values can be corrected only while no element in that competition has that code.
+- A code's values can't be set or corrected while it's in use: while an element in that competition
+  has it, or a variant of it, alone or in a combination, or has it as a combination. Struck elements
+  keep no code in use. Sending unchanged values is always accepted.
+- A jump that has variants can't become a variant or another kind, even with no elements.
 - An official may use 100,000 idempotency keys a day, and then gets 429 for a new one.
 - Values have two decimal places. A base value is 0 to 1,000, and a grade's points are within 1,000
   of zero and never fall as the grade rises.
