@@ -2,7 +2,7 @@
 // had renewed. Its one program is finished, and has a 3A that Ann graded 1 and Bo 2. Only Bo had
 // swapped his token. The zeros that padded the journal's end are cut off.
 import server/scenarios { kill, start }
-import ./rink { organizer, Person, refusal, signed_in, total, with_files }
+import ./rink { code_json, organizer, Person, refusal, Rink, signed_in, total, with_data }
 
 const store_files: [(Str, [u8])] = embed "../test/older_data/"
 const program = "/programs/066464fc8eff2877ac0a10ee813d7d4c"
@@ -14,8 +14,7 @@ const cy_id = "066464fc8eef88897f3bf76825816dd7"
 
 test "older data opens with its calls and grades, and all of its tokens are first tokens"
     with scenarios {
-  paths = store_files.map(((name, _)) => "data/{name}")
-  with_files(List.filled_by(paths.size, at => (paths[at][..], store_files[at].1)), () => {
+  with_data(store_files, () => {
     listed = organizer().get("/officials")
     expect listed.int_at("items.size") == 4
     for row in 0..4 { expect listed.json_at("items.{row}.is_renewed") == "false" }
@@ -33,5 +32,55 @@ test "older data opens with its calls and grades, and all of its tokens are firs
     kill()
     start([])
     expect total(program) == "9.60"
+  })
+}
+
+// test/before_combinations was written in the same way, with the second layout. `3Lz<` and `3Lz+3T`
+// are jumps with caps of their own there. Mia has skated 3Lz+3T, 3Lz, 3Lz and 3Lz<, each graded 1,
+// 2 and 5, and Tess sent the last call with the idempotency key "fourth".
+const before_combinations: [(Str, [u8])] = embed "../test/before_combinations/"
+const written_at = Moment.from_seconds(1_799_244_681)
+const mia = "/programs/0664674c1df2402da6386ac9667ab2f0"
+
+fn older_official(id: Str, token: Str) -> Person { Person { id, client: signed_in(id, token) } }
+
+fn older_rink() -> Rink {
+  Rink {
+    path: "/competitions/0664674c1db7a8f734ccd21ea2800350",
+    caller: older_official("0664674c1d59e8a702f08c14488311d1", "560f599b5719f9b00f6f8441809cddf7"),
+    judges: [
+      older_official("0664674c1d7d10667dc720534217b3a1", "84796210941f916f0c1b7156441ad413"),
+      older_official("0664674c1d90989a1aade5e3296508e8", "cde9b3cfa7f1ba8ac79fc1fd38ce2762"),
+      older_official("0664674c1da42017cf5e2195c29672f3", "f695edac12f8e2d03e98c4c745b724c1"),
+    ],
+  }
+}
+
+test "data from before combinations keeps its scores, and its officials are still renewed"
+    with scenarios {
+  with_data(before_combinations, () => {
+    sheet = organizer().get(mia)
+    for at, (mean, points) in [
+      ("1.18", "11.28"),
+      ("1.18", "7.08"),
+      ("1.18", "7.08"),
+      ("0.94", "5.64"),
+    ] {
+      expect sheet.json_at("elements.{at}.mean") == mean
+      expect sheet.json_at("elements.{at}.points") == points
+    }
+
+    expect sheet.json_at("total") == "31.08"
+    listed = organizer().get("/officials")
+    for row in 0..4 { expect listed.json_at("items.{row}.is_renewed") == "true" }
+  })
+}
+
+test "a retry of a write that the older server accepted gets its first reply" with scenarios {
+  with_data(before_combinations, now: written_at + 1h, () => {
+    tess = older_rink().caller.client.with_header("idempotency-key", "fourth")
+    reply = tess.post("{mia}/elements", code_json("3Lz<"))
+    expect reply.status() == 201 and reply.text_at("id") == "0664674c1e50009762dadbdd1129b122"
+    expect reply.json_at("points") == "null" and total(mia) == "31.08"
   })
 }

@@ -1,16 +1,28 @@
 // Helpers for the scenes, which run the real server on a simulated network, disk and clock.
 import json
-import server/scenarios { Reply, TestClient, as_user, served_routes }
+import server/scenarios { Reply, TestClient, as_user, move_clock, served_routes, start, write_file }
 import ./main
 import ./scoring { BaseValue, Cap, GradePoints, Kind, Points, Values }
 
 const organizer_token = "the-organizer-token-for-tests"
 
-pub fn with_server(scene: fn()) { with_files([], scene) }
+pub fn with_server(scene: fn()) {
+  scenarios.run(main.main, settings: ["ORGANIZER_TOKEN={organizer_token}"], scene)
+}
 
-// The server starts on a disk that has these files.
-pub fn with_files(files: [(Str, [u8])], scene: fn()) {
-  scenarios.run(main.main, settings: ["ORGANIZER_TOKEN={organizer_token}"], files: files, scene)
+// The server starts with these files in its data folder, and its clock at `now` if that's given.
+pub fn with_data(files: [(Str, [u8])], now: Moment? = none, scene: fn()) {
+  scenarios.run(
+    main.main,
+    autostart: false,
+    settings: ["ORGANIZER_TOKEN={organizer_token}"],
+    () => {
+      for (name, contents) in files { write_file("data/{name}", contents) }
+      if now is some(moment) { move_clock(moment - Clock.now()) }
+      start([])
+      scene()
+    },
+  )
 }
 
 pub fn signed_in(name: Str, token: Str) -> TestClient {

@@ -1,0 +1,1 @@
+³ÙXku¹J”¡]FÊrâœ…†şíUÀM¤7ÆŞQOœ4+âì
