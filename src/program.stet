@@ -3,12 +3,9 @@ part program_rules
 
 import error
 import ./ballot { Ballot, Mark }
+import ./call { Call }
 import ./panel { Panel, substituted }
-import ./scoring { Code, Values }
-
-// What the technical caller says was performed. It has a copy of that code's values, which can't
-// change while any element uses them, so a program can be scored from its own row.
-pub data Call { code: Code, values: Values }
+import ./scoring { Code }
 
 pub data Element { id: Text, call: Call, ballot: Ballot, is_under_review: Bool = false }
 

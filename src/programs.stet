@@ -8,8 +8,9 @@ import server/saved_state { Tx }
 import server/verbs { Verbs }
 import ./access { Action, User, Viewer }
 import ./ballot { Ballot }
+import ./call { Call, Part }
 import ./paging { Listed, Wanted }
-import ./program { Call, Element, Program }
+import ./program { Element, Program }
 import ./scoring { Code, Grade }
 import ./sheet { Line, line_of, Sheet, sheet_of, Summary, summary_of }
 import ./state { database, Name, organizer_role, State }
@@ -90,7 +91,7 @@ fn call_of(state: State, viewer: Viewer, code: Code) -> Call {
     "The competition has no values for that code.",
     code: "unknown_code",
   )
-  Call { code, values }
+  Call.single(Part { code, values })
 }
 
 data Confirmation is Json { code: Code, position: Int? }

@@ -169,6 +169,21 @@ test "renaming an early jump changes whether a later one scores" {
   })
 }
 
+test "a line lists its jump even while it's sealed, and a spin has none" {
+  with_server(() => {
+    rink = open_rink()
+    program = rink.add_program()
+    for code in ["3A", "CSp", "3A"] { _ = rink.confirm(program, code) }
+
+    sheet = organizer().get(program)
+    expect [0, 1, 2].map(at => sheet.json_at("elements.{at}.jumps")) == [
+      `[{"code":"3A","base_value":8.00,"is_over_cap":false}]`,
+      `[]`,
+      `[{"code":"3A","base_value":8.00,"is_over_cap":true}]`,
+    ]
+  })
+}
+
 test "only the caller reviews, and a call changes only in a review" {
   with_server(() => {
     rink = open_rink()

@@ -1,53 +1,103 @@
 // What each element earns, and the skater's total. None of it is stored, so it always follows the
 // calls as they stand.
+import ./call { max_parts, Part }
 import ./program { Element, Program }
-import ./scoring { Cap, Points, trimmed_mean }
+import ./scoring { Cap, mean_of, Points, Scale, trimmed_mean }
 
-// `elements` are in the order skated.
-pub fn is_over_cap(elements: [Element], at: Size) -> Bool {
-  require at < elements.size
+// Whether one part of an element is a jump beyond its cap. `elements` are in the order skated.
+pub fn is_part_over_cap(elements: [Element], at: Size, index: Size) -> Bool {
+  require at < elements.size and index < elements[at].call.parts.size
 
-  spec jump = elements[at].call
-  spec attempt = elements[..at + 1].count(element => element.call.code == jump.code)
-  claim result == (jump.values.cap is some(limit) and attempt > limit)
+  spec own = elements[at].call.parts[index]
+  spec before = skated(elements[..at]) + elements[at].call.parts[..index]
+  spec attempt = before.count(other => other.is_attempt_at(own.code)) + 1
+  claim result == (own.values.cap is some(limit) and attempt > limit)
 
   // A spin never loses its points, and nor does the first attempt at a jump.
-  claim if result { jump.values.kind is :jump }
-  claim if result {
-    any i in 0..at { elements[i].call.code == jump.code }
-  }
+  claim if result { own.values.kind is :jump }
+  claim if result { before.any(other => other.is_attempt_at(own.code)) }
 
-  call = elements[at].call
-  cap = call.values.cap else return false
-  elements[..at].count(earlier => earlier.call.code == call.code) >= cap
+  parts = elements[at].call.parts
+  cap = parts[index].values.cap else return false
+  jump = parts[index].code
+  earlier = elements[..at].sum(element => attempts_at(jump, element.call.parts))
+  earlier + attempts_at(jump, parts[..index]) >= cap
+}
+
+fn attempts_at(jump: Str, parts: [Part]) -> Size { parts.count(part => part.is_attempt_at(jump)) }
+
+// All that was skated, as if no jumps had been combined.
+spec fn skated(elements: [Element]) -> [Part] { elements.flat_map(element => element.call.parts) }
+
+// How many of an element's first `size` parts are attempts at `jump` that score.
+spec fn paid_in(elements: [Element], at: Int, size: Int, jump: Str) -> Int {
+  range_list(0, size).count(index => {
+    elements[at].call.parts[index].is_attempt_at(jump) and not is_part_over_cap(elements, at, index)
+  })
 }
 
 // A skater is paid for as many attempts at a jump as its cap allows, and never more or fewer. The
 // stored rules see to it that every attempt has the same cap.
-pub proof fn cap_is_met_exactly(elements: [Element], code: Str, cap: Cap) {
-  require every element in elements {
-    if element.call.code == code { element.call.values.cap == cap }
+pub proof fn cap_is_met_exactly(elements: [Element], jump: Str, cap: Cap) {
+  require every part in skated(elements) {
+    if part.is_attempt_at(jump) { part.values.cap == cap }
   }
 
-  spec attempts = elements.count(element => element.call.code == code)
+  spec attempts = skated(elements).count(part => part.is_attempt_at(jump))
   spec paid = range_list(0, elements.size)
-    .count(at => elements[at].call.code == code and not is_over_cap(elements, at))
+    .sum(at => paid_in(elements, at, elements[at].call.parts.size, jump))
   claim paid == min(attempts, cap)
-
-  paid_so_far(elements, code, cap, elements.size)
 }
 
-proof fn paid_so_far(elements: [Element], code: Str, cap: Cap, done: Size) {
-  require done <= elements.size
-  require every element in elements {
-    if element.call.code == code { element.call.values.cap == cap }
+// The parts of an element that aren't beyond their caps.
+fn remaining(elements: [Element], at: Size) -> List<Part> {
+  require at < elements.size
+
+  spec all = elements[at].call.parts
+  claim result
+    == range_list(0, all.size).filter(i => not is_part_over_cap(elements, at, i)).map(i => all[i])
+
+  var kept = List<Part>()
+  for index, part in elements[at].call.parts {
+    if not is_part_over_cap(elements, at, index) { kept.push(part) }
   }
 
-  claim range_list(0, done)
-      .count(at => elements[at].call.code == code and not is_over_cap(elements, at))
-    == min(elements[..done].count(element => element.call.code == code), cap)
+  kept
+}
 
-  if done > 0 { paid_so_far(elements, code, cap, done - 1) }
+// `scale` is the points for each grade. An element that `is_over_cap` earns neither.
+pub data Worth { base_value: Points, scale: Scale, is_over_cap: Bool }
+
+// What these parts are worth together.
+fn Worth.of(parts: [Part], is_over_cap: Bool) -> Worth {
+  require 1 <= parts.size <= max_parts
+
+  claim result.is_over_cap == is_over_cap
+  claim result.base_value.units == parts.sum(part => part.values.base_value.units)
+
+  // The grades go by the part with the highest base value, and the earliest on a tie.
+  claim any best in 0..parts.size {
+    result.scale == parts[best].values.grade_points
+      and parts.all(part => part.values.base_value <= parts[best].values.base_value)
+      and parts[..best].all(part => part.values.base_value < parts[best].values.base_value)
+  }
+
+  leading = parts.max_by(part => part.values.base_value) else panic("there's a part")
+  base_value = Points.units(parts.sum(part => part.values.base_value.units))
+  Worth { base_value, scale: leading.values.grade_points, is_over_cap }
+}
+
+pub fn worth_of(elements: [Element], at: Size) -> Worth {
+  require at < elements.size
+
+  spec all = elements[at].call.parts
+  claim result.is_over_cap == every index in 0..all.size { is_part_over_cap(elements, at, index) }
+  claim if result.is_over_cap { result == Worth.of(all, true) }
+  claim if not result.is_over_cap { result == Worth.of(remaining(elements, at), false) }
+
+  kept = remaining(elements, at)
+  if kept.is_empty() { return Worth.of(elements[at].call.parts, is_over_cap: true) }
+  Worth.of(kept, is_over_cap: false)
 }
 
 pub data Score { mean: Points, points: Points }
@@ -56,18 +106,18 @@ pub data Score { mean: Points, points: Points }
 pub fn score_of(elements: [Element], at: Size) -> Score? {
   require at < elements.size
 
-  spec own = elements[at].call.values
+  spec own = worth_of(elements, at)
   claim (result is none) == elements[at].ballot.is_sealed()
   claim if result is some(score) {
     elements[at].ballot.unsealed() is some(given)
-      and score.mean == trimmed_mean(given.map(mark => own.grade_points[mark.grade + 5]))
-      and score.points == if is_over_cap(elements, at) { 0 } else { own.base_value + score.mean }
+      and score.mean == trimmed_mean(given.map(mark => own.scale[mark.grade + 5]))
+      and score.points == if own.is_over_cap { 0 } else { own.base_value + score.mean }
   }
 
-  Element { call, ballot, .. } = elements[at]
-  marks = try ballot.unsealed()
-  mean = call.values.mean_of(marks.map(mark => mark.grade))
-  Score { mean, points: if is_over_cap(elements, at) { 0 } else { call.values.base_value + mean } }
+  marks = try elements[at].ballot.unsealed()
+  worth = worth_of(elements, at)
+  mean = mean_of(worth.scale, marks.map(mark => mark.grade))
+  Score { mean, points: if worth.is_over_cap { 0 } else { worth.base_value + mean } }
 }
 
 // Nothing that happens to the elements skated after it changes what an element earns.

@@ -58,11 +58,11 @@ pub data Values { kind: Kind, base_value: BaseValue, grade_points: Scale, cap: C
 
 pub Values is Json
 
-pub fn Values.mean_of(self, grades: [Grade]) -> Points {
+pub fn mean_of(scale: Scale, grades: [Grade]) -> Points {
   require min_panel <= grades.size <= max_panel
 
   // A panel that agrees on a grade awards just that grade's points.
-  claim if grades.all(grade => grade == grades[0]) { result == @grade_points[grades[0] + 5] }
+  claim if grades.all(grade => grade == grades[0]) { result == scale[grades[0] + 5] }
 
-  trimmed_mean(grades.map(grade => @grade_points[grade + 5]))
+  trimmed_mean(grades.map(grade => scale[grade + 5]))
 }

@@ -12,8 +12,7 @@ expect trimmed_mean([0, 0, -0.01, -1]) == -0.01
 
 test "grades are turned into points before they're averaged" {
   grade_points: Scale = [-2.5, -2, -1.5, -1, -0.5, 0, 0.1, 0.2, 0.3, 0.4, 3]
-  values = Values { kind: :jump, base_value: 5, grade_points }
-  expect values.mean_of([-5, -1, 1, 5]) == -0.2
-  expect values.mean_of([-5, -5, -5]) == -2.5
-  expect values.mean_of([5, 5, 5]) == 3
+  expect mean_of(grade_points, [-5, -1, 1, 5]) == -0.2
+  expect mean_of(grade_points, [-5, -5, -5]) == -2.5
+  expect mean_of(grade_points, [5, 5, 5]) == 3
 }

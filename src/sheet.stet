@@ -3,9 +3,17 @@
 import json { Json }
 import server/private_rows { Reader }
 import ./ballot { Mark }
-import ./program { Program, Struck }
-import ./results { Hold, holds_on, is_over_cap, score_of, total_of }
+import ./program { Element, Program, Struck }
+import ./results { Hold, holds_on, is_part_over_cap, score_of, total_of, worth_of }
 import ./scoring { Grade, Points }
+
+pub type Jump {
+  pub readonly code: Text,
+  pub readonly base_value: Points,
+  pub readonly is_over_cap: Bool,
+}
+
+pub Jump is Json
 
 // `grades`, `mean` and `points` are none while the grades are sealed. `own_grade` is the reader's.
 pub type Line {
@@ -15,6 +23,7 @@ pub type Line {
   pub readonly base_value: Points,
   pub readonly is_under_review: Bool,
   pub readonly is_over_cap: Bool,
+  pub readonly jumps: List<Jump>,
   pub readonly waiting_for: List<Text>,
   pub readonly own_grade: Grade?,
   pub readonly grades: List<Mark>?,
@@ -35,14 +44,36 @@ pub type Sheet {
 
 pub Sheet is Json { writes_null = true }
 
+fn jumps_of(elements: [Element], at: Size) -> List<Jump> {
+  require at < elements.size
+
+  spec all = elements[at].call.parts
+  claim result.size == all.count(part => part.values.kind is :jump)
+  claim every index, jump in result {
+    jump.code == all[index].code
+      and jump.base_value == all[index].values.base_value
+      and jump.is_over_cap == is_part_over_cap(elements, at, index)
+  }
+
+  parts = elements[at].call.parts
+  if not parts[0].is_jump() { return [] }
+  List.filled_by(parts.size, index => Jump {
+    code: parts[index].code,
+    base_value: parts[index].values.base_value,
+    is_over_cap: is_part_over_cap(elements, at, index),
+  })
+}
+
 pub fn line_of(program: Program, at: Size, reader: Reader) -> Line {
   require at < program.elements.size
 
   spec shown = program.elements[at]
   claim result.id == shown.id and result.position == at + 1
-  claim result.code == shown.call.code and result.base_value == shown.call.values.base_value
+  claim result.code == shown.call.code
+  claim result.base_value == worth_of(program.elements, at).base_value
   claim result.is_under_review == shown.is_under_review
-  claim result.is_over_cap == is_over_cap(program.elements, at)
+  claim result.is_over_cap == worth_of(program.elements, at).is_over_cap
+  claim result.jumps == jumps_of(program.elements, at)
   claim result.waiting_for == shown.ballot.waiting_for()
   claim result.own_grade == shown.ballot.own_grade(reader)
   claim result.grades == shown.ballot.unsealed()
@@ -55,14 +86,16 @@ pub fn line_of(program: Program, at: Size, reader: Reader) -> Line {
   }
 
   element = program.elements[at]
+  worth = worth_of(program.elements, at)
   score = score_of(program.elements, at)
   Line {
     id: element.id,
     position: at + 1,
     code: element.call.code,
-    base_value: element.call.values.base_value,
+    base_value: worth.base_value,
     is_under_review: element.is_under_review,
-    is_over_cap: is_over_cap(program.elements, at),
+    is_over_cap: worth.is_over_cap,
+    jumps: jumps_of(program.elements, at),
     waiting_for: element.ballot.waiting_for(),
     own_grade: element.ballot.own_grade(reader),
     grades: element.ballot.unsealed(),

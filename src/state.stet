@@ -106,7 +106,9 @@ fn State.has_current_panel(self, program: Program) -> Bool {
 
 fn State.has_supplied_values(self, program: Program) -> Bool {
   program.elements.all(element => {
-    @element_types.get((program.competition, element.call.code)) == element.call.values
+    element.call.parts is [part]
+      and part.code == element.call.code
+      and @element_types.get((program.competition, part.code)) == part.values
   })
 }
 

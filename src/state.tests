@@ -2,14 +2,15 @@
 // would notice if a rule were weakened or removed.
 import server/private_rows { read_as }
 import ./ballot { Ballot, Mark }
-import ./program { Call, Element, Struck }
+import ./call { Call, Part }
+import ./program { Element, Struck }
 
 const spin = Values { kind: :spin, base_value: 2, grade_points: [0, 0, 0, 0, 0, 0, 0, 0, 0, 0, 0] }
 const judges: Panel = ["ann", "bo", "cy"]
 
-fn new_element(id: Str) -> Element {
-  Element { id, call: Call { code: "CSp", values: spin }, ballot: Ballot(judges) }
-}
+fn single(code: Str, values: Values = spin) -> Call { Call.single(Part { code, values }) }
+
+fn new_element(id: Str) -> Element { Element { id, call: single("CSp"), ballot: Ballot(judges) } }
 
 // A ballot on which each of `graders` has given a 1.
 fn graded_by(seated: Panel, graders: [Str]) -> Ballot {
@@ -145,9 +146,9 @@ test "the organizer adds a program, and only the caller calls it" {
 }
 
 test "only a review renames or strikes an element" {
-  expect allowed_on_program(program => program.elements[0].call.code = "USp").is_empty()
+  expect allowed_on_program(program => program.elements[0].call = single("USp")).is_empty()
   expect allowed_on_program(program => program.elements.truncate(1)).is_empty()
-  expect allowed_in_review(program => program.elements[1].call.code = "USp") == ["tc"]
+  expect allowed_in_review(program => program.elements[1].call = single("USp")) == ["tc"]
   expect allowed_in_review(program => program.elements.truncate(1)) == ["tc"]
 }
 
@@ -173,8 +174,8 @@ test "an element can't be repeated along with its grades" {
 }
 
 test "an element has its competition's values for its code" {
-  raised = Call { code: "CSp", values: Values { ..spin, base_value: 9 } }
-  from_gala = Call { code: "LSp", values: spin }
+  raised = single("CSp", Values { ..spin, base_value: 9 })
+  from_gala = single("LSp")
   call = each(raised, from_gala)
   expect allowed_on_program(
     program => program.confirm(Element { ..new_element("next"), call }, none)

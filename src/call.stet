@@ -1,0 +1,28 @@
+// What the technical caller says was performed.
+import server/store
+import ./scoring { Code, Values }
+
+// One jump of a combination, or the whole of any other element. It has a copy of its code's values,
+// which can't change while any element uses them, so a program can be scored from its own row.
+pub data Part { code: Code, values: Values }
+
+pub fn Part.is_jump(self) -> Bool { @values.kind is :jump }
+
+pub fn Part.is_attempt_at(self, jump: Str) -> Bool { @code == jump }
+
+pub const max_parts = 3
+
+// `code` is as it was called, and `parts` are in the order skated.
+pub data Call { code: Code, parts: List<Part> }
+  where parts.size == 1 or 2 <= parts.size <= max_parts and parts.all(part => part.is_jump())
+
+pub Call is store.Row {
+  version = 2
+  fn upgrade(take old: CallV1) -> Call { Call.single(Part { code: old.code, values: old.values }) }
+}
+
+// This is a Call as it was saved before there were combinations.
+data CallV1 { code: Code, values: Values }
+pub CallV1 is store.Row
+
+pub fn Call.single(take part: Part) -> Call { Call { code: part.code, parts: [part] } }
