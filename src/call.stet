@@ -25,4 +25,9 @@ pub Call is store.Row {
 data CallV1 { code: Code, values: Values }
 pub CallV1 is store.Row
 
+// Whether this call depends on that code's values, or on its having none.
+pub spec fn Call.uses_code(self, code: Str) -> Bool {
+  @code == code or @parts.any(part => part.code == code)
+}
+
 pub fn Call.single(take part: Part) -> Call { Call { code: part.code, parts: [part] } }

@@ -31,7 +31,7 @@ fn put(
     key = (Text(competition), Text(code))
     is_used = state.programs.count_by(it => it.code, key) > 0
     if is_used and state.element_types.get(key) != values {
-      fail error.conflict("An element has been confirmed with these values.", code: "in_use")
+      fail error.conflict("An element that has been confirmed uses this code.", code: "in_use")
     }
 
     state.element_types.put(key, values)

@@ -2,7 +2,9 @@
 // had renewed. Its one program is finished, and has a 3A that Ann graded 1 and Bo 2. Only Bo had
 // swapped his token. The zeros that padded the journal's end are cut off.
 import server/scenarios { kill, start }
-import ./rink { code_json, organizer, Person, refusal, Rink, signed_in, total, with_data }
+import ./rink {
+  code_json, organizer, Person, refusal, Rink, signed_in, total, values_json, with_data,
+}
 
 const store_files: [(Str, [u8])] = embed "../test/older_data/"
 const program = "/programs/066464fc8eff2877ac0a10ee813d7d4c"
@@ -73,6 +75,16 @@ test "data from before combinations keeps its scores, and its officials are stil
     expect sheet.json_at("total") == "31.08"
     listed = organizer().get("/officials")
     for row in 0..4 { expect listed.json_at("items.{row}.is_renewed") == "true" }
+
+    // The two plain Lutzes use up its cap, and the codes with caps of their own don't count.
+    rink = older_rink()
+    rink.grade(rink.confirm(mia, "3Lz+2T"), [1, 2, 5])
+    kill()
+    start([])
+    grown = organizer().get(mia)
+    expect grown.json_at("elements.4.points") == "1.56" and grown.json_at("total") == "32.64"
+    expect grown.int_at("elements.0.jumps.size") == 1
+    expect refusal(rink.set_values("3Lz+3T", values_json(:jump, 9, 1))) == "409 in_use"
   })
 }
 

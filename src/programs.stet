@@ -8,7 +8,7 @@ import server/saved_state { Tx }
 import server/verbs { Verbs }
 import ./access { Action, User, Viewer }
 import ./ballot { Ballot }
-import ./call { Call, Part }
+import ./call { Call, max_parts, Part }
 import ./paging { Listed, Wanted }
 import ./program { Element, Program }
 import ./scoring { Code, Grade }
@@ -86,12 +86,27 @@ pub fn read_sheet(state: State, user: SignedIn<Text>, id: Str) -> Sheet {
   sheet_of(id, row, viewer.reader)
 }
 
-fn call_of(state: State, viewer: Viewer, code: Code) -> Call {
-  values = state.element_types.get((viewer.competition_id, code)) else fail error.bad_request(
-    "The competition has no values for that code.",
-    code: "unknown_code",
-  )
-  Call.single(Part { code, values })
+fn part_for(state: State, competition: Str, code: Str) -> Part? {
+  values = try state.element_types.get((competition, code))
+  Part { code: try Code.of(code), values }
+}
+
+// A code that has values of its own is never split. Any other has to be a combination.
+fn call_of(state: State, competition: Str, code: Code) -> Call {
+  if part_for(state, competition, code) is some(whole) { return Call.single(whole) }
+
+  parts = code.split('+').list().map(piece => {
+    part_for(state, competition, piece) else fail error.bad_request(
+      "The competition has no values for that code, or for a part of it.",
+      code: "unknown_code",
+    )
+  })
+
+  if parts.size > max_parts or not parts.all(part => part.is_jump()) {
+    fail error.bad_request("A combination is two or three jumps.", code: "bad_combination")
+  }
+
+  Call { code, parts }
 }
 
 data Confirmation is Json { code: Code, position: Int? }
@@ -101,7 +116,7 @@ fn confirm(user: SignedIn<Text>, request: Request, program: Str, sent: Confirmat
     (viewer, opened) = access.open_program(state, User.writing(tx), program, :call)
     var row = opened
     id = tx.new_id()
-    call = call_of(state, viewer, sent.code)
+    call = call_of(state, viewer.competition_id, sent.code)
     row.confirm(Element { id, call, ballot: Ballot(viewer.competition.judges) }, sent.position)
     state.programs.put(program, row)
     Created(line_of(row, row.index_of(id), viewer.reader)).respond()
@@ -184,7 +199,7 @@ fn close_review(
 ) -> Response {
   database.write(request, user, (state, tx) => {
     change_element(edit state, tx, program, element, :call, (reviewed, viewer, current) => {
-      reviewed.close_review(call_of(current, viewer, ruling.code))
+      reviewed.close_review(call_of(current, viewer.competition_id, ruling.code))
     })
   })
 }

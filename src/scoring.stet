@@ -44,7 +44,7 @@ pub type Scale = List<GradePoints>
   where it.size == 11 and it.is_sorted(),
     "must list the points for the 11 grades from -5 to +5, and never fall"
 
-// The name of a type of element, such as 3A, 3Lz+3T or CCoSp4.
+// The name of a type of element, such as 3A or CCoSp4, or of a combination, such as 3Lz+3T.
 pub type Code = Text
   where 1 <= it.size <= 64 and it.bytes.all(byte => byte is '!'..='~'),
     "must have 1 to 64 ASCII characters, and no spaces"

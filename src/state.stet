@@ -2,6 +2,7 @@
 import error
 import server/saved_state { Tx }
 import server/store
+import ./call { Call }
 import ./panel { Panel }
 import ./program { Program }
 import ./scoring { Values }
@@ -59,7 +60,7 @@ pub CompetitionIndexes is store.Indexes<Text, Competition> {
   }
 }
 
-// `code` finds the programs that use a competition's type of element.
+// `code` finds the programs that keep one of a competition's codes in use.
 pub data ProgramIndexes { competition: store.Index<Text>, code: store.Index<(Text, Text)> }
 
 pub ProgramIndexes is store.Indexes<Text, Program> {
@@ -71,11 +72,15 @@ pub ProgramIndexes is store.Indexes<Text, Program> {
     claim every key: (Text, Text) {
       @code.has(key)
         == ((old @code).has(key)
-          or program.elements.any(element => key == (program.competition, element.call.code)))
+          or key.0 == program.competition
+            and program.elements.any(element => element.call.uses_code(key.1)))
     }
 
     @competition.add(program.competition)
-    for element in program.elements { @code.add((program.competition, element.call.code)) }
+    for element in program.elements {
+      @code.add((program.competition, element.call.code))
+      for part in element.call.parts { @code.add((program.competition, part.code)) }
+    }
   }
 }
 
@@ -104,12 +109,21 @@ fn State.has_current_panel(self, program: Program) -> Bool {
     and program.is_graded_by(competition.judges)
 }
 
+// Whether the call's parts are what its code stands for in that competition, with their values.
+fn State.supplies(self, competition: Str, call: Call) -> Bool {
+  is_spelled_out = if @element_types.has((competition, call.code)) {
+    call.parts.size == 1 and call.parts[0].code == call.code
+  } else {
+    pieces = call.code.split('+').list()
+    pieces.size == call.parts.size and every i in 0..pieces.size { pieces[i] == call.parts[i].code }
+  }
+
+  is_spelled_out
+    and call.parts.all(part => @element_types.get((competition, part.code)) == part.values)
+}
+
 fn State.has_supplied_values(self, program: Program) -> Bool {
-  program.elements.all(element => {
-    element.call.parts is [part]
-      and part.code == element.call.code
-      and @element_types.get((program.competition, part.code)) == part.values
-  })
+  program.elements.all(element => @supplies(program.competition, element.call))
 }
 
 // This is true of a new server, and `rules` proves that every change keeps it true.

@@ -184,6 +184,49 @@ test "an element has its competition's values for its code" {
   expect allowed(state => state.element_types.remove(("cup", "CSp"))).is_empty()
 }
 
+const toe = Part { code: "3T", values: Values { ..spin, kind: :jump, cap: 2 } }
+const lutz = Part { code: "3Lz", values: Values { ..toe.values, base_value: 6 } }
+
+// The cup has values for those jumps, and for "3T+3T" as a whole. Mia has also skated `calls`.
+fn state_with_jumps(calls: [Call]) -> State {
+  var state = starting_state()
+  for part in [toe, lutz] { state.element_types.put(("cup", part.code), part.values) }
+  state.element_types.put(("cup", "3T+3T"), toe.values)
+  for call in calls { add_call(edit state, call) }
+  state
+}
+
+fn add_call(edit state: State, call: Call) {
+  expect state.programs.update("mia", program => {
+    program.confirm(Element { ..new_element(call.code), call }, none)
+  })
+}
+
+fn allowed_to_call(call: Call) -> List<Text> {
+  allowed_from(state_with_jumps([]), state => add_call(edit state, call))
+}
+
+test "a combination has just the jumps that its code lists, with their values" {
+  expect allowed_to_call(Call { code: "3Lz+3T", parts: [lutz, toe] }) == ["tc"]
+  raised = Part { ..toe, values: lutz.values }
+  wrong: List<List<Part>> = [[toe, lutz], [lutz], [lutz, toe, toe], [lutz, raised]]
+  for parts in wrong {
+    expect allowed_to_call(Call { code: "3Lz+3T", parts }).is_empty()
+  }
+
+  expect allowed_to_call(Call { code: "3Lz", parts: [toe] }).is_empty()
+  expect allowed_to_call(Call { code: "3T+3T", parts: [toe, toe] }).is_empty()
+}
+
+test "a combination's code gets no values, and its jumps keep theirs" {
+  before = state_with_jumps([Call { code: "3Lz+3T", parts: [lutz, toe] }])
+  for code in ["3Lz+3T", "3Lz", "3T"] {
+    expect allowed_from(before, state => state.element_types.put(("cup", code), spin)).is_empty()
+    expect allowed_from(before, state => state.element_types.put(("gala", code), spin))
+      == ["organizer"]
+  }
+}
+
 test "only its author changes a grade, and only while it's sealed" {
   expect allowed_on_program(program => program.elements[1].ballot.give(read_as("bo"), 2)) == ["bo"]
   expect allowed_on_program(program => program.elements[1].ballot = Ballot(judges)) == ["ann"]
