@@ -1,14 +1,22 @@
 // What the technical caller says was performed.
 import server/store
-import ./scoring { Code, Values }
+import ./scoring { Cap, Code, Values }
 
 // One jump of a combination, or the whole of any other element. It has a copy of its code's values,
 // which can't change while any element uses them, so a program can be scored from its own row.
-pub data Part { code: Code, values: Values }
+// `cap` is a copy too, from the jump that this is an attempt at.
+pub data Part { code: Code, values: Values, cap: Cap? } where cap is none or values.kind is :jump
 
 pub fn Part.is_jump(self) -> Bool { @values.kind is :jump }
 
-pub fn Part.is_attempt_at(self, jump: Str) -> Bool { @code == jump }
+// The code whose cap this counts toward.
+pub fn Part.attempted(self) -> Str {
+  claim result == (@values.counts_as else @code)
+
+  if @values.counts_as is some(jump) { jump } else { @code }
+}
+
+pub fn Part.is_attempt_at(self, jump: Str) -> Bool { @attempted() == jump }
 
 pub const max_parts = 3
 
@@ -18,7 +26,9 @@ pub data Call { code: Code, parts: List<Part> }
 
 pub Call is store.Row {
   version = 2
-  fn upgrade(take old: CallV1) -> Call { Call.single(Part { code: old.code, values: old.values }) }
+  fn upgrade(take old: CallV1) -> Call {
+    Call.single(Part { code: old.code, values: old.values, cap: old.values.cap })
+  }
 }
 
 // This is a Call as it was saved before there were combinations.
@@ -27,7 +37,7 @@ pub CallV1 is store.Row
 
 // Whether this call depends on that code's values, or on its having none.
 pub spec fn Call.uses_code(self, code: Str) -> Bool {
-  @code == code or @parts.any(part => part.code == code)
+  @code == code or @parts.any(part => part.code == code or part.values.counts_as == code)
 }
 
 pub fn Call.single(take part: Part) -> Call { Call { code: part.code, parts: [part] } }

@@ -1,4 +1,4 @@
-// The routes for a competition's base values, points for each grade and caps.
+// The routes for a competition's base values, points for each grade, caps and variants.
 import error
 import format
 import json { Json }
@@ -7,7 +7,7 @@ import server/verbs { Verbs }
 import ./access { User }
 import ./paging { Listed, Wanted }
 import ./scoring { Code, Values }
-import ./state { database }
+import ./state { database, State }
 
 pub fn add_routes(edit router: http.Router<Text>) {
   // allow(mass-assignment): The organizer supplies every one of an element's values.
@@ -28,15 +28,32 @@ fn put(
     access.check_organizer(tx)
     if not state.competitions.has(competition) { fail error.not_found() }
 
-    key = (Text(competition), Text(code))
-    is_used = state.programs.count_by(it => it.code, key) > 0
-    if is_used and state.element_types.get(key) != values {
-      fail error.conflict("An element that has been confirmed uses this code.", code: "in_use")
-    }
-
-    state.element_types.put(key, values)
+    set_values(edit state, competition, code, values)
     http.json_of(200, ElementType { code, values: format.Flat(values) })
   })
+}
+
+fn set_values(edit state: State, competition: Str, code: Code, values: Values) {
+  if values.counts_as is some(jump) {
+    if jump == code or state.element_types.get((competition, jump))?.is_plain_jump() != true {
+      fail error.bad_request(
+        "A variant has to count as another jump of this competition, which isn't a variant.",
+        code: "bad_variant",
+      )
+    }
+  }
+
+  key = (Text(competition), Text(code))
+  is_used = state.programs.count_by(it => it.code, key) > 0
+  if is_used and state.element_types.get(key) != values {
+    fail error.conflict("An element that has been confirmed uses this code.", code: "in_use")
+  }
+
+  if not values.is_plain_jump() and state.element_types.count_by(it => it.counts_as, key) > 0 {
+    fail error.conflict("This jump has variants.", code: "in_use")
+  }
+
+  state.element_types.put(key, values)
 }
 
 fn list(

@@ -88,7 +88,13 @@ pub fn read_sheet(state: State, user: SignedIn<Text>, id: Str) -> Sheet {
 
 fn part_for(state: State, competition: Str, code: Str) -> Part? {
   values = try state.element_types.get((competition, code))
-  Part { code: try Code.of(code), values }
+  cap = match values.counts_as {
+    some(jump) =>
+      (state.element_types.get((competition, jump)) else panic("a variant's jump is stored")).cap
+    none => values.cap
+  }
+
+  Part { code: try Code.of(code), values, cap }
 }
 
 // A code that has values of its own is never split. Any other has to be a combination.

@@ -10,16 +10,16 @@ pub fn is_part_over_cap(elements: [Element], at: Size, index: Size) -> Bool {
 
   spec own = elements[at].call.parts[index]
   spec before = skated(elements[..at]) + elements[at].call.parts[..index]
-  spec attempt = before.count(other => other.is_attempt_at(own.code)) + 1
-  claim result == (own.values.cap is some(limit) and attempt > limit)
+  spec attempt = before.count(other => other.is_attempt_at(own.attempted())) + 1
+  claim result == (own.cap is some(limit) and attempt > limit)
 
   // A spin never loses its points, and nor does the first attempt at a jump.
   claim if result { own.values.kind is :jump }
-  claim if result { before.any(other => other.is_attempt_at(own.code)) }
+  claim if result { before.any(other => other.is_attempt_at(own.attempted())) }
 
   parts = elements[at].call.parts
-  cap = parts[index].values.cap else return false
-  jump = parts[index].code
+  cap = parts[index].cap else return false
+  jump = parts[index].attempted()
   earlier = elements[..at].sum(element => attempts_at(jump, element.call.parts))
   earlier + attempts_at(jump, parts[..index]) >= cap
 }
@@ -40,7 +40,7 @@ spec fn paid_in(elements: [Element], at: Int, size: Int, jump: Str) -> Int {
 // stored rules see to it that every attempt has the same cap.
 pub proof fn cap_is_met_exactly(elements: [Element], jump: Str, cap: Cap) {
   require every part in skated(elements) {
-    if part.is_attempt_at(jump) { part.values.cap == cap }
+    if part.is_attempt_at(jump) { part.cap == cap }
   }
 
   spec attempts = skated(elements).count(part => part.is_attempt_at(jump))

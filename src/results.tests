@@ -21,11 +21,11 @@ fn values_of(kind: Kind, base_value: BaseValue, step: Points, cap: Cap?) -> Valu
 
 // An element with a base value of 4, whose grades are each worth half their number.
 fn graded(code: Str, kind: Kind, cap: Cap?, grades: [Grade]) -> Element {
-  with_grades(Call.single(Part { code, values: values_of(kind, 4, 0.5, cap) }), grades)
+  with_grades(Call.single(Part { code, values: values_of(kind, 4, 0.5, cap), cap }), grades)
 }
 
 fn jump_part(code: Str, base_value: BaseValue, step: Points, cap: Cap? = none) -> Part {
-  Part { code, values: values_of(:jump, base_value, step, cap) }
+  Part { code, values: values_of(:jump, base_value, step, cap), cap }
 }
 
 // The whole panel grades it 1.

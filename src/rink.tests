@@ -70,8 +70,13 @@ pub fn values_json(kind: Kind, base_value: BaseValue, step: Points, cap: Cap? = 
   json.encode(Values { kind, base_value, grade_points, cap })
 }
 
+// Adds `counts_as` to such a body.
+pub fn counting_as(jump: Str, body: Str) -> Text {
+  "{body.trim_suffix("}")},\"counts_as\":{json.quote(jump)}}"
+}
+
 pub fn Rink.set_values(self, code: Str, body: Str) -> Reply {
-  organizer().put("{@path}/element-types/{code}", body)
+  organizer().put("{@path}/element-types/{code.replace("<", "%3C")}", body)
 }
 
 // A competition with officials of its own, two jumps and a spin.

@@ -52,11 +52,23 @@ pub type Code = Text
 pub type Kind = jump | spin | other
 pub type Cap = Int where it >= 1
 
-// `cap` is how many times this jump can score in one program. With none, it always does.
-pub data Values { kind: Kind, base_value: BaseValue, grade_points: Scale, cap: Cap? = none }
-  where cap is none or kind is :jump, "can have a cap only for a jump"
+// `cap` is how many times this jump can score in one program. With none, it always does. A variant
+// has the cap of the jump that it `counts_as`.
+pub data Values {
+  kind: Kind,
+  base_value: BaseValue,
+  grade_points: Scale,
+  cap: Cap? = none,
+  counts_as: Code? = none,
+}
+  where cap is none or kind is :jump, "can have a cap only for a jump",
+    counts_as is none or kind is :jump and cap is none,
+    "can have counts_as only for a jump with no cap"
 
 pub Values is Json
+
+// Only such a jump can have variants.
+pub fn Values.is_plain_jump(self) -> Bool { @kind is :jump and @counts_as is none }
 
 pub fn mean_of(scale: Scale, grades: [Grade]) -> Points {
   require min_panel <= grades.size <= max_panel

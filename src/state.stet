@@ -2,7 +2,7 @@
 import error
 import server/saved_state { Tx }
 import server/store
-import ./call { Call }
+import ./call { Call, Part }
 import ./panel { Panel }
 import ./program { Program }
 import ./scoring { Values }
@@ -60,6 +60,15 @@ pub CompetitionIndexes is store.Indexes<Text, Competition> {
   }
 }
 
+// `counts_as` finds the variants of a competition's jump.
+pub data ValuesIndexes { counts_as: store.Index<(Text, Text)> }
+
+pub ValuesIndexes is store.Indexes<(Text, Text), Values> {
+  fn add_keys(edit self, key: (Text, Text), values: Values) {
+    if values.counts_as is some(jump) { @counts_as.add((key.0, jump)) }
+  }
+}
+
 // `code` finds the programs that keep one of a competition's codes in use.
 pub data ProgramIndexes { competition: store.Index<Text>, code: store.Index<(Text, Text)> }
 
@@ -79,7 +88,10 @@ pub ProgramIndexes is store.Indexes<Text, Program> {
     @competition.add(program.competition)
     for element in program.elements {
       @code.add((program.competition, element.call.code))
-      for part in element.call.parts { @code.add((program.competition, part.code)) }
+      for part in element.call.parts {
+        @code.add((program.competition, part.code))
+        if part.values.counts_as is some(jump) { @code.add((program.competition, jump)) }
+      }
     }
   }
 }
@@ -89,7 +101,8 @@ pub type State {
   pub competitions: store.Table<Text, Competition, store.InMemory, CompetitionIndexes> =
     store.Table(),
   // By competition and code.
-  pub element_types: store.Table<(Text, Text), Values> = store.Table(),
+  pub element_types: store.Table<(Text, Text), Values, store.InMemory, ValuesIndexes> =
+    store.Table(),
   pub programs: store.Table<Text, Program, store.InMemory, ProgramIndexes> = store.Table(),
 }
 
@@ -109,6 +122,13 @@ fn State.has_current_panel(self, program: Program) -> Bool {
     and program.is_graded_by(competition.judges)
 }
 
+fn State.supplies_part(self, competition: Str, part: Part) -> Bool {
+  if @element_types.get((competition, part.code)) != part.values { return false }
+
+  jump = part.values.counts_as else return part.cap == part.values.cap
+  @element_types.get((competition, jump)) is some(named) and part.cap == named.cap
+}
+
 // Whether the call's parts are what its code stands for in that competition, with their values.
 fn State.supplies(self, competition: Str, call: Call) -> Bool {
   is_spelled_out = if @element_types.has((competition, call.code)) {
@@ -118,8 +138,7 @@ fn State.supplies(self, competition: Str, call: Call) -> Bool {
     pieces.size == call.parts.size and every i in 0..pieces.size { pieces[i] == call.parts[i].code }
   }
 
-  is_spelled_out
-    and call.parts.all(part => @element_types.get((competition, part.code)) == part.values)
+  is_spelled_out and call.parts.all(part => @supplies_part(competition, part))
 }
 
 fn State.has_supplied_values(self, program: Program) -> Bool {
@@ -209,6 +228,17 @@ pub State is saved_state.Stored {
 
     kept_only_unused = tx.keeps_rule("values don't change while an element uses them", only_unused)
     proved require kept_only_unused
+
+    // Either end can break this: the variant's row, or that of the jump that it names.
+    names_a_jump = element_types.all_changes(before.element_types, (key, _, now) => {
+      (now?.counts_as is not some(jump)
+          or element_types.get((key.0, jump))?.is_plain_jump() == true)
+        and (now?.is_plain_jump() == true or element_types.count_by(it => it.counts_as, key) == 0)
+    })
+
+    kept_names_a_jump =
+      tx.keeps_rule("a variant counts as a jump that isn't a variant", names_a_jump)
+    proved require kept_names_a_jump
 
     // Each pass over the programs' changes reads their rows again, so related rules share one.
     called_by_caller = programs.all_changes(before.programs, (_, was, now) => match (was, now) {

@@ -8,7 +8,9 @@ import ./program { Element, Struck }
 const spin = Values { kind: :spin, base_value: 2, grade_points: [0, 0, 0, 0, 0, 0, 0, 0, 0, 0, 0] }
 const judges: Panel = ["ann", "bo", "cy"]
 
-fn single(code: Str, values: Values = spin) -> Call { Call.single(Part { code, values }) }
+fn single(code: Str, values: Values = spin) -> Call {
+  Call.single(Part { code, values, cap: values.cap })
+}
 
 fn new_element(id: Str) -> Element { Element { id, call: single("CSp"), ballot: Ballot(judges) } }
 
@@ -184,13 +186,19 @@ test "an element has its competition's values for its code" {
   expect allowed(state => state.element_types.remove(("cup", "CSp"))).is_empty()
 }
 
-const toe = Part { code: "3T", values: Values { ..spin, kind: :jump, cap: 2 } }
-const lutz = Part { code: "3Lz", values: Values { ..toe.values, base_value: 6 } }
+const toe = Part { code: "3T", values: Values { ..spin, kind: :jump, cap: 2 }, cap: 2 }
+const lutz = Part { code: "3Lz", values: Values { ..toe.values, base_value: 6 }, cap: 2 }
+
+const short_lutz = Part {
+  code: "3Lz<",
+  values: Values { ..spin, kind: :jump, counts_as: "3Lz" },
+  cap: 2,
+}
 
 // The cup has values for those jumps, and for "3T+3T" as a whole. Mia has also skated `calls`.
 fn state_with_jumps(calls: [Call]) -> State {
   var state = starting_state()
-  for part in [toe, lutz] { state.element_types.put(("cup", part.code), part.values) }
+  for part in [toe, lutz, short_lutz] { state.element_types.put(("cup", part.code), part.values) }
   state.element_types.put(("cup", "3T+3T"), toe.values)
   for call in calls { add_call(edit state, call) }
   state
@@ -225,6 +233,39 @@ test "a combination's code gets no values, and its jumps keep theirs" {
     expect allowed_from(before, state => state.element_types.put(("gala", code), spin))
       == ["organizer"]
   }
+}
+
+test "a variant is called with its jump's cap, which then stays as it is" {
+  expect allowed_to_call(Call.single(short_lutz)) == ["tc"]
+  for part in [short_lutz, lutz] {
+    expect allowed_to_call(Call.single(Part { ..part, cap: 3 })).is_empty()
+    expect allowed_to_call(Call.single(Part { ..part, cap: none })).is_empty()
+  }
+
+  raised = Values { ..lutz.values, cap: 3 }
+  before = state_with_jumps([Call.single(short_lutz)])
+  expect allowed_from(before, state => state.element_types.put(("cup", "3Lz"), raised)).is_empty()
+  expect allowed_to_set("cup", "3Lz", raised) == ["organizer"]
+}
+
+fn allowed_to_set(competition: Str, code: Str, values: Values) -> List<Text> {
+  allowed_from(state_with_jumps([]), state => state.element_types.put((competition, code), values))
+}
+
+fn variant_of(jump: Str) -> Values { Values { ..short_lutz.values, counts_as: Text(jump) } }
+
+test "a variant counts as a jump of its competition that isn't a variant" {
+  expect allowed_to_set("cup", "3Lze", variant_of("3Lz")) == ["organizer"]
+  expect allowed_to_set("gala", "3Lze", variant_of("3Lz")).is_empty()
+  for jump in ["4Lz", "3Lze", "3Lz<", "CSp"] {
+    expect allowed_to_set("cup", "3Lze", variant_of(jump)).is_empty()
+  }
+
+  expect allowed_to_set("cup", "3T", variant_of("3T")).is_empty()
+  expect allowed_to_set("cup", "3Lz", variant_of("3T")).is_empty()
+  expect allowed_to_set("cup", "3Lz", spin).is_empty()
+  expect allowed_from(state_with_jumps([]), state => state.element_types.remove(("cup", "3Lz")))
+    .is_empty()
 }
 
 test "only its author changes a grade, and only while it's sealed" {
