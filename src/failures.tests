@@ -3,8 +3,8 @@
 import tasks
 import server/scenarios { Reply, stored_rows }
 import ./rink {
-  add_official, code_json, invite, open_rink, organizer, Person, Rink, Sample, rink_with, signed_in,
-  total, with_server,
+  add_official, code_json, counting_as, invite, open_rink, organizer, Person, Rink, Sample,
+  rink_with, signed_in, total, values_json, with_server,
 }
 
 with scenarios
@@ -68,6 +68,29 @@ test "a judge's last grade either beats a strike and stays on the sheet, or noth
     } else {
       expect replies[0].status() == 404 and sheet.json_at("struck") == "[]"
     }
+  })
+}
+
+test "a change of values either beats a combination's call, or is refused" {
+  with_server(() => {
+    rink = open_rink()
+    expect rink.set_values("3A<", counting_as("3A", values_json(:jump, 6, 0.6))).status() == 200
+    program = rink.add_program()
+    replies = simulate(only: [], () => tasks.map_index(3, i => match i {
+      0 => rink.set_values("3A", values_json(:jump, 8, 0.8, cap: 2))
+      1 => rink.set_values("3A<+3A<", values_json(:jump, 9, 0.9))
+      else => rink.caller.client.post("{program}/elements", code_json("3A<+3A<"))
+    }))
+
+    base_value = match (replies[0].status(), replies[1].status()) {
+      (200, 200) => "9.00"
+      (200, 409) => "12.00"
+      (409, 409) => "6.00"
+      else => "impossible"
+    }
+
+    expect replies[2].json_at("base_value") == base_value
+    expect organizer().get(program).json_at("elements.0.base_value") == base_value
   })
 }
 
@@ -177,5 +200,29 @@ test "no official's request adds more than 4 KB to the store" {
 
     expect statuses.any(status => status < 300)
     expect stored_size() - before < 4_096
+  })
+}
+
+// A quotation mark takes two bytes in JSON.
+test "nor does calling or grading the longest combination" {
+  with_server(() => {
+    rink = open_rink(panel_size: 15)
+    (jump, variant) = ("\"".repeat(64), "\"".repeat(20))
+    values = values_json(:jump, 1_000, 200)
+    expect rink.set_values(jump.percent_encode(), values).status() == 200
+    expect rink.set_values(variant.percent_encode(), counting_as(jump, values)).status() == 200
+    program = rink.add_program()
+
+    before = stored_size()
+    caller = rink.caller.client.with_header("idempotency-key", "once")
+    added = caller.post("{program}/elements", code_json("{variant}+{variant}+{variant}"))
+    expect stored_size() - before < 4_096
+
+    element = "{program}/elements/{added.text_at("id")}"
+    rink.grade(element, [-5; 14])
+    sealed = stored_size()
+    judge = rink.judges[14].client.with_header("idempotency-key", "once")
+    expect judge.put("{element}/grade", `{"grade":-5}`).json_at("points") == "2000.00"
+    expect stored_size() - sealed < 4_096
   })
 }

@@ -5,28 +5,59 @@ import server/scenarios { Reply, kill, start }
 import ./rink { add_official, open_rink, organizer, Person, Rink, with_server }
 
 // Values are in hundredths.
-table Move | code: Str | kind: Str | base: Int | cap: Int? {
-  triple   | "3A"      | "jump"    | 800       | 1
-  double   | "2A"      | "jump"    | 330       | 2
-  single   | "1A"      | "jump"    | 110       | none
-  spin     | "CSp"     | "spin"    | 200       | none
+table Move | code: Str | kind: Str | base: Int | cap: Int? | counts_as: Str? {
+  triple   | "3A"      | "jump"    | 800       | 1         | none
+  short    | "3A<"     | "jump"    | 330       | none      | "3A"
+  double   | "2A"      | "jump"    | 330       | 2         | none
+  repeated | "2A+REP"  | "jump"    | 230       | none      | "2A"
+  single   | "1A"      | "jump"    | 110       | none      | none
+  spin     | "CSp"     | "spin"    | 200       | none      | none
 }
+
+// The jump that this is an attempt at.
+fn Move.root(self) -> Move {
+  Move.all.first_where(move => move.code == @counts_as) else self
+}
+
+// The moves that can be combined.
+table Link | move: Move {
+  triple   | :triple
+  short    | :short
+  double   | :double
+  single   | :single
+}
+
+type Called = alone(Move) | two(Link, Link) | three(Link, Link, Link)
+
+fn Called.moves(self) -> List<Move> {
+  match self {
+    :alone(move) => [move]
+    :two(first, second) => [first.move, second.move]
+    :three(first, second, third) => [first.move, second.move, third.move]
+  }
+}
+
+fn Called.code(self) -> Text { @moves().map(move => move.code).join("+") }
 
 // The points for each grade from -5 to +5. They're unevenly spaced, so that averaging the grades
 // first would give another answer. A bad single earns less than nothing.
 table scale(move: Move) -> [Int; 11] {
-  :triple => [-400, -333, -240, -161, -80, 0, 7, 160, 251, 320, 599]
-  :double => [-165, -165, -99, -50, -1, 0, 33, 33, 100, 131, 132]
-  :single => [-500, -301, -200, -111, -110, -3, 0, 1, 2, 44, 55]
-  :spin   => [-100, -81, -60, -45, -20, 5, 20, 47, 60, 88, 101]
+  :triple   => [-400, -333, -240, -161, -80, 0, 7, 160, 251, 320, 599]
+  :short    => [-170, -140, -101, -66, -30, 0, 29, 71, 99, 133, 170]
+  :repeated => [-115, -90, -70, -41, -23, 0, 23, 45, 70, 92, 116]
+  :double   => [-165, -165, -99, -50, -1, 0, 33, 33, 100, 131, 132]
+  :single   => [-500, -301, -200, -111, -110, -3, 0, 1, 2, 44, 55]
+  :spin     => [-100, -81, -60, -45, -20, 5, 20, 47, 60, 88, 101]
 }
 
 fn decimal(hundredths: Int) -> Text { (F64(hundredths) / 100.0).to_fixed(2) }
 
-fn Move.values_json(self) -> Text {
+fn Move.values_json(self, raise: Int = 0) -> Text {
   points = scale(self).map(value => decimal(value)).join(",")
   cap = if @cap is some(limit) { ",\"cap\":{limit}" } else { "" }
-  "\{\"kind\":\"{@kind}\",\"base_value\":{decimal(@base)},\"grade_points\":[{points}]{cap}}"
+  variant = if @counts_as is some(jump) { ",\"counts_as\":\"{jump}\"" } else { "" }
+  base = decimal(@base + raise)
+  "\{\"kind\":\"{@kind}\",\"base_value\":{base},\"grade_points\":[{points}]{cap}{variant}}"
 }
 
 const largest_panel = 15
@@ -40,14 +71,15 @@ type Pick = Int where 0 <= it <= 3
 
 // A step is about the program of whoever is on the ice, until `switch_skater` turns to the other.
 type Step =
-  | confirm(Move)
-  | confirm_at(Pick, Move)
+  | confirm(Called)
+  | confirm_at(Pick, Called)
   | grade(Pick, Seat, Mark)
   | grade_all(Pick, Marks)
   | grade_all_but(Pick, Seat, Marks)
   | review(Pick)
-  | rename(Pick, Move)
+  | rename(Pick, Called)
   | strike(Pick)
+  | correct(Move)
   | replace(Seat)
   | replace_caller
   | finish
@@ -58,7 +90,7 @@ type Step =
 type Steps = List<Step> where it.size <= 20
 
 // `marks` are by judge.
-data Skated { id: Text, move: Move, marks: Map<Text, Int> = Map(), is_reviewed: Bool = false }
+data Skated { id: Text, called: Called, marks: Map<Text, Int> = Map(), is_reviewed: Bool = false }
 
 data Routine {
   path: Text,
@@ -82,9 +114,9 @@ fn Model.new(panel_size: PanelSize) -> Model {
   Model { rink, routines }
 }
 
-fn Model.confirm(edit self, move: Move, position: Int?) {
+fn Model.confirm(edit self, called: Called, position: Int?) {
   edit routine = @routines[@on_ice]
-  fields = json.object().put("code", move.code)
+  fields = json.object().put("code", called.code())
   body = if position is some(place) {
     fields.put("position", place).finish()
   } else {
@@ -95,7 +127,7 @@ fn Model.confirm(edit self, move: Move, position: Int?) {
   expect reply.status() == 201
 
   at = (position else routine.skated.size + 1) - 1
-  routine.skated.insert(at, Skated { id: reply.text_at("id"), move })
+  routine.skated.insert(at, Skated { id: reply.text_at("id"), called })
   @check_line(reply, "", @routines[@on_ice], at, @rink.caller.id)
 }
 
@@ -111,15 +143,26 @@ fn Model.grade(edit self, at: Int, seat: Int, mark: Int) {
   @check_line(reply, "", @routines[@on_ice], at, judge.id)
 }
 
-fn Model.rename(edit self, at: Int, move: Move) {
-  reply = @rink.close_review(@routines[@on_ice].path_of(at), move.code)
+fn Model.rename(edit self, at: Int, called: Called) {
+  reply = @rink.close_review(@routines[@on_ice].path_of(at), called.code())
   edit element = @routines[@on_ice].skated[at]
   expect reply.status() == if element.is_reviewed { 200 } else { 409 }
   if not element.is_reviewed { return }
 
-  element.move = move
+  element.called = called
   element.is_reviewed = false
   @check_line(reply, "", @routines[@on_ice], at, @rink.caller.id)
+}
+
+// The organizer tries to raise a move's base value, and puts it back if that's accepted.
+fn Model.correct(self, move: Move) {
+  is_used = @routines.any(routine => routine.skated.any(element => {
+    element.called.moves().any(done => done == move or done.root() == move)
+  }))
+
+  expect @rink.set_values(move.code, move.values_json(raise: 1)).status()
+    == if is_used { 409 } else { 200 }
+  expect @rink.set_values(move.code, move.values_json()).status() == 200
 }
 
 // Returns the substitute, who's someone that left earlier if there is one. They may have had
@@ -139,11 +182,11 @@ fn Model.replace(edit self, absent: Person) -> Person {
 }
 
 fn Model.take_step(edit self, step: Step) {
-  if @routines[@on_ice].skated.is_empty() { @confirm(:triple, none) }
+  if @routines[@on_ice].skated.is_empty() { @confirm(:alone(:triple), none) }
   (count, panel_size) = (@routines[@on_ice].skated.size, @rink.judges.size)
   match step {
-    :confirm(move) => @confirm(move, none)
-    :confirm_at(pick, move) => @confirm(move, pick % (count + 1) + 1)
+    :confirm(called) => @confirm(called, none)
+    :confirm_at(pick, called) => @confirm(called, pick % (count + 1) + 1)
     :grade(pick, seat, mark) => @grade(pick % count, seat % panel_size, mark)
     :grade_all(pick, marks) => for seat in 0..panel_size { @grade(pick % count, seat, marks[seat]) }
     :grade_all_but(pick, late, marks) => for seat in 0..panel_size {
@@ -155,7 +198,8 @@ fn Model.take_step(edit self, step: Step) {
       @routines[@on_ice].skated[pick % count].is_reviewed = true
       @check_line(reply, "", @routines[@on_ice], pick % count, @rink.caller.id)
     }
-    :rename(pick, move) => @rename(pick % count, move)
+    :rename(pick, called) => @rename(pick % count, called)
+    :correct(move) => @correct(move)
     :strike(pick) => {
       edit routine = @routines[@on_ice]
       is_reviewed = routine.skated[pick % count].is_reviewed
@@ -192,24 +236,46 @@ fn Model.take_step(edit self, step: Step) {
   }
 }
 
-// In hundredths, or none while a grade is missing.
-fn Model.mean(self, element: Skated) -> Int? {
-  panel_size = @rink.judges.size
-  if element.marks.size < panel_size { return none }
+data Attempt { move: Move, is_over_cap: Bool }
 
-  all = element.marks.values().map(mark => scale(element.move)[mark + 5])
+// Tallies the moves from the start of the program, and returns those of one element.
+fn Routine.attempts(self, at: Int) -> List<Attempt> {
+  var tally = Map<Text, Int>(), found = List<Attempt>()
+  for element in @skated[..at + 1] {
+    found.clear()
+    for move in element.called.moves() {
+      root = move.root()
+      tally.increment(root.code)
+      found.push(Attempt { move, is_over_cap: root.cap is some(cap) and tally[root.code] > cap })
+    }
+  }
+
+  found
+}
+
+fn Routine.is_over_cap(self, at: Int) -> Bool { @attempts(at).all(attempt => attempt.is_over_cap) }
+
+// The moves that a line's base value and mean are worked out from.
+fn Routine.valued(self, at: Int) -> List<Move> {
+  @attempts(at)
+    .filter(attempt => not attempt.is_over_cap or @is_over_cap(at))
+    .map(attempt => attempt.move)
+}
+
+// In hundredths, or none while a grade is missing.
+fn Model.mean(self, routine: Routine, at: Int) -> Int? {
+  (marks, panel_size) = (routine.skated[at].marks, @rink.judges.size)
+  if marks.size < panel_size { return none }
+
+  highest = routine.valued(at).sorted_by(move => -move.base)[0]
+  all = marks.values().map(mark => scale(highest)[mark + 5])
   kept = all.sum() - (try all.max()) - (try all.min())
   (F64(kept) / F64(panel_size - 2)).round().to_int()
 }
 
-fn Routine.is_over_cap(self, at: Int) -> Bool {
-  move = @skated[at].move
-  move.cap is some(cap) and @skated[..at + 1].count(element => element.move == move) > cap
-}
-
 fn Model.points(self, routine: Routine, at: Int) -> Int? {
-  mean = try @mean(routine.skated[at])
-  if routine.is_over_cap(at) { 0 } else { routine.skated[at].move.base + mean }
+  mean = try @mean(routine, at)
+  if routine.is_over_cap(at) { 0 } else { routine.valued(at).sum(move => move.base) + mean }
 }
 
 fn hundredths(reply: Reply, path: Str) -> Int? {
@@ -223,12 +289,20 @@ fn Model.check_line(self, reply: Reply, line: Str, routine: Routine, at: Int, re
   element = routine.skated[at]
   expect reply.text_at("{line}id") == element.id
   expect reply.int_at("{line}position") == at + 1
-  expect reply.text_at("{line}code") == element.move.code
-  expect hundredths(reply, "{line}base_value") == element.move.base
+  expect reply.text_at("{line}code") == element.called.code()
+  expect hundredths(reply, "{line}base_value") == routine.valued(at).sum(move => move.base)
   expect reply.json_at("{line}is_under_review") == "{element.is_reviewed}"
   expect reply.json_at("{line}is_over_cap") == "{routine.is_over_cap(at)}"
+  jumps = routine.attempts(at).filter(attempt => attempt.move.kind == "jump")
+  expect reply.int_at("{line}jumps.size") == jumps.size
+  for index, jump in jumps {
+    expect reply.text_at("{line}jumps.{index}.code") == jump.move.code
+    expect hundredths(reply, "{line}jumps.{index}.base_value") == jump.move.base
+    expect reply.json_at("{line}jumps.{index}.is_over_cap") == "{jump.is_over_cap}"
+  }
+
   expect reply.json_at("{line}own_grade").to_int() == element.marks.get(reader_id)
-  expect hundredths(reply, "{line}mean") == @mean(element)
+  expect hundredths(reply, "{line}mean") == @mean(routine, at)
   expect hundredths(reply, "{line}points") == @points(routine, at)
 
   if element.marks.size < @rink.judges.size {
@@ -269,7 +343,7 @@ fn Model.check_sheet(self, sheet: Reply, routine: Routine, reader_id: Str) {
   expect sheet.int_at("struck.size") == routine.struck.size
   for at, element in routine.struck {
     expect sheet.text_at("struck.{at}.id") == element.id
-    expect sheet.text_at("struck.{at}.code") == element.move.code
+    expect sheet.text_at("struck.{at}.code") == element.called.code()
     element.check_grades(sheet, "struck.{at}.")
   }
 }
@@ -293,7 +367,7 @@ fn Model.settle(edit self) {
       if not element.marks.has(@rink.judges[seat].id) { @grade(at, seat, seat * seat % 11 - 5) }
     }
 
-    if element.is_reviewed { @rename(at, element.move) }
+    if element.is_reviewed { @rename(at, element.called) }
   }
 
   expect organizer().get(@routines[@on_ice].path).json_at("total") != "null"
@@ -330,7 +404,7 @@ test "it agrees on an eventful competition, with a panel of each size" with scen
   steps: List<Step> = [
     // A missed triple goes in front of a graded one, which loses its points.
     :grade_all(0, mixed),
-    :confirm_at(0, :triple),
+    :confirm_at(0, :alone(:triple)),
     :grade_all_but(0, 2, poor),
     :finish,
 
@@ -343,15 +417,15 @@ test "it agrees on an eventful competition, with a panel of each size" with scen
     // That judge comes back as the caller, and ends a review that gives the points back.
     :review(0),
     :replace_caller,
-    :rename(0, :single),
+    :rename(0, :alone(:single)),
     :grade_all(0, poor),
     :crash,
 
     // The first caller joins the panel. Three doubles are one too many, until one is struck.
     :replace(0),
-    :confirm(:double),
-    :confirm_at(1, :double),
-    :confirm_at(0, :double),
+    :confirm(:alone(:double)),
+    :confirm_at(1, :alone(:double)),
+    :confirm_at(0, :alone(:double)),
     :review(2),
     :strike(2),
 
@@ -369,4 +443,32 @@ test "it agrees on an eventful competition, with a panel of each size" with scen
   ]
 
   compare(each(3..=largest_panel), steps)
+}
+
+test "it agrees as reviews move the caps through combinations and variants" with scenarios {
+  marks: Marks = [5, -5, 1, 2, -3, 4, 4, 0, -1, 3, -2, 1, -4, 2, 5]
+  steps: List<Step> = [
+    // The opening triple leaves the short one over the cap, so the double is graded in its place.
+    :confirm(:three(:short, :double, :single)),
+    :confirm(:alone(:repeated)),
+    :confirm(:two(:double, :triple)),
+    :grade_all(1, marks),
+    :grade_all(3, marks),
+
+    // Without it the short one scores, and wins the tie. It alone keeps the triple in use.
+    :review(0),
+    :rename(0, :alone(:spin)),
+    :review(3),
+    :rename(3, :two(:double, :double)),
+    :correct(:triple),
+    :crash,
+
+    // Striking the combination gives one of the last two doubles back.
+    :review(1),
+    :strike(1),
+    :correct(:triple),
+    :correct(:short),
+  ]
+
+  compare(4, steps)
 }
