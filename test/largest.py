@@ -59,21 +59,32 @@ try:
     caller, substitute, *judges = [add_official() for _ in range(JUDGES + 2)]
     panel = {"name": "Worlds", "caller": caller["id"], "judges": [judge["id"] for judge in judges]}
     competition = "/competitions/" + call(ORGANIZER, "POST", "/competitions", panel, 201)["id"]
-    code = "4" * 64
     points = [200 * grade for grade in range(-5, 6)]
-    values = {"kind": "jump", "base_value": 1000, "grade_points": points, "cap": ELEMENTS - 1}
-    call(ORGANIZER, "PUT", f"{competition}/element-types/{code}", values)
+    values = {"kind": "jump", "base_value": 1000, "grade_points": points}
+
+    def set_values(code, status=200, **more):
+        call(ORGANIZER, "PUT", f"{competition}/element-types/{code}", {**values, **more}, status)
+
+    # Each element is three variants, of three jumps with the longest codes. All of them differ, except
+    # that the last element repeats the first, and so is over its caps.
+    variants = [f"{number:020}" for number in range(3 * (ELEMENTS - 1))]
+    for variant in variants:
+        set_values(variant.zfill(64), cap=1)
+        set_values(variant, counts_as=variant.zfill(64))
+    codes = ["+".join(variants[at : at + 3]) for at in range(0, len(variants), 3)]
+    codes.append(codes[0])
 
     def skate(number):
         new = call(ORGANIZER, "POST", f"{competition}/programs", {"skater": f"{number}"}, 201)
         program = "/programs/" + new["id"]
-        for _ in range(ELEMENTS):
+        for code in codes:
             call(caller["token"], "POST", f"{program}/elements", {"code": code}, 201)
         call(caller["token"], "POST", f"{program}/finish")
         return program
 
     programs = timed("call every element", lambda: in_parallel(skate, range(PROGRAMS)))
     call(ORGANIZER, "POST", f"{competition}/programs", {"skater": "one too many"}, 409)
+    timed("refuse new values", lambda: set_values(variants[0].zfill(64), 409, cap=2))
 
     # Every element is still sealed, so this rewrites them all in one change.
     replacement = {"absent": judges[0]["id"], "substitute": substitute["id"]}
@@ -99,7 +110,7 @@ try:
     server.kill()
     server.wait()
     server = timed("restart", start)
-    assert call(ORGANIZER, "GET", programs[0])["total"] == 2000 * (ELEMENTS - 1)
+    assert call(ORGANIZER, "GET", programs[0])["total"] == 4000 * (ELEMENTS - 1)
     struck = call(ORGANIZER, "GET", programs[1])["struck"]
     assert [len(element["grades"]) for element in struck] == [JUDGES] * ELEMENTS
     path = f"{competition}/programs?limit=200"
