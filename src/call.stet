@@ -41,3 +41,28 @@ pub spec fn Call.uses_code(self, code: Str) -> Bool {
 }
 
 pub fn Call.single(take part: Part) -> Call { Call { code: part.code, parts: [part] } }
+
+// Splitting its code at every plus gives just its parts' codes.
+pub spec fn Call.is_split(self) -> Bool {
+  opaque
+  pieces = @code.parts('+')
+  pieces.size == @parts.size and every i in 0..pieces.size { pieces[i] == @parts[i].code }
+}
+
+pub fn Call.lists_its_parts(self) -> Bool {
+  claim result == @is_split()
+  claim never panics
+  claim terminates
+
+  var done = 0
+  for piece in @code.split('+') {
+    invariant 0 <= done <= @parts.size and done <= @code.parts('+').size
+    invariant _rest.remaining() == @code.parts('+')[done..]
+    invariant every i in 0..done { @code.parts('+')[i] == @parts[i].code }
+
+    if done == @parts.size or piece != @parts[done].code { return false }
+    done += 1
+  }
+
+  done == @parts.size
+}

@@ -87,6 +87,10 @@ pub fn read_sheet(state: State, user: SignedIn<Text>, id: Str) -> Sheet {
 }
 
 fn part_for(state: State, competition: Str, code: Str) -> Part? {
+  claim if result is some(part) { part.code == code and state.supplies_part(competition, part) }
+  claim (result is not none)
+    == (Code.of(code) is not none and state.element_types.has((competition, code)))
+
   values = try state.element_types.get((competition, code))
   cap = match values.counts_as {
     some(jump) =>
@@ -99,6 +103,8 @@ fn part_for(state: State, competition: Str, code: Str) -> Part? {
 
 // A code that has values of its own is never split. Any other has to be a combination.
 fn call_of(state: State, competition: Str, code: Code) -> Call {
+  claim if succeeds { result.code == code and state.supplies(competition, result) }
+
   if part_for(state, competition, code) is some(whole) { return Call.single(whole) }
 
   parts = code.split('+').list().map(piece => {

@@ -1,5 +1,7 @@
 // What each element earns, and the skater's total. None of it is stored, so it always follows the
 // calls as they stand.
+part results_lemmas
+
 import ./call { max_parts, Part }
 import ./program { Element, Program }
 import ./scoring { Cap, mean_of, Points, Scale, trimmed_mean }
@@ -21,6 +23,7 @@ pub fn is_part_over_cap(elements: [Element], at: Size, index: Size) -> Bool {
   cap = parts[index].cap else return false
   jump = parts[index].attempted()
   earlier = elements[..at].sum(element => attempts_at(jump, element.call.parts))
+  proof count_by_element(elements[..at], jump)
   earlier + attempts_at(jump, parts[..index]) >= cap
 }
 
@@ -28,26 +31,6 @@ fn attempts_at(jump: Str, parts: [Part]) -> Size { parts.count(part => part.is_a
 
 // All that was skated, as if no jumps had been combined.
 spec fn skated(elements: [Element]) -> [Part] { elements.flat_map(element => element.call.parts) }
-
-// How many of an element's first `size` parts are attempts at `jump` that score.
-spec fn paid_in(elements: [Element], at: Int, size: Int, jump: Str) -> Int {
-  range_list(0, size).count(index => {
-    elements[at].call.parts[index].is_attempt_at(jump) and not is_part_over_cap(elements, at, index)
-  })
-}
-
-// A skater is paid for as many attempts at a jump as its cap allows, and never more or fewer. The
-// stored rules see to it that every attempt has the same cap.
-pub proof fn cap_is_met_exactly(elements: [Element], jump: Str, cap: Cap) {
-  require every part in skated(elements) {
-    if part.is_attempt_at(jump) { part.cap == cap }
-  }
-
-  spec attempts = skated(elements).count(part => part.is_attempt_at(jump))
-  spec paid = range_list(0, elements.size)
-    .sum(at => paid_in(elements, at, elements[at].call.parts.size, jump))
-  claim paid == min(attempts, cap)
-}
 
 // The parts of an element that aren't beyond their caps.
 fn remaining(elements: [Element], at: Size) -> List<Part> {
@@ -118,13 +101,6 @@ pub fn score_of(elements: [Element], at: Size) -> Score? {
   worth = worth_of(elements, at)
   mean = mean_of(worth.scale, marks.map(mark => mark.grade))
   Score { mean, points: if worth.is_over_cap { 0 } else { worth.base_value + mean } }
-}
-
-// Nothing that happens to the elements skated after it changes what an element earns.
-pub proof fn later_elements_change_no_score(one: [Element], other: [Element], at: Size) {
-  require at < one.size and at < other.size and one[..at + 1] == other[..at + 1]
-
-  claim score_of(one, at) == score_of(other, at)
 }
 
 // A reason that a skater has no total yet.

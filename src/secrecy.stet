@@ -5,7 +5,7 @@ import server/private_rows { Reader }
 import ./program { Element, Program }
 import ./programs { read_sheet }
 import ./scoring { Grade }
-import ./results { score_of, total_of, holds_on, worth_of }
+import ./results { score_of, total_of, holds_on, worth_follows_calls }
 import ./sheet { line_of, Sheet, sheet_of, summary_of }
 import ./state { State }
 
@@ -26,7 +26,7 @@ proof fn same_line(one: Program, other: Program, at: Size, reader: Reader) {
   claim line_of(one, at, reader) == line_of(other, at, reader)
 
   one.elements[at].ballot.keeps_secret(other.elements[at].ballot, reader)
-  prove worth_of(one.elements, at) == worth_of(other.elements, at)
+  worth_follows_calls(one.elements, other.elements, at)
 }
 
 pub proof fn sealed_grades_change_no_sheet(id: Str, one: Program, other: Program, reader: Reader) {

@@ -86,13 +86,19 @@ pub ProgramIndexes is store.Indexes<Text, Program> {
     }
 
     @competition.add(program.competition)
-    for element in program.elements {
-      @code.add((program.competition, element.call.code))
-      for part in element.call.parts {
-        @code.add((program.competition, part.code))
-        if part.values.counts_as is some(jump) { @code.add((program.competition, jump)) }
-      }
-    }
+    for element in program.elements { add_codes(edit @code, program.competition, element.call) }
+  }
+}
+
+fn add_codes(edit index: store.Index<(Text, Text)>, competition: Text, call: Call) {
+  claim every key: (Text, Text) {
+    index.has(key) == ((old index).has(key) or key.0 == competition and call.uses_code(key.1))
+  }
+
+  index.add((competition, call.code))
+  for part in call.parts {
+    index.add((competition, part.code))
+    if part.values.counts_as is some(jump) { index.add((competition, jump)) }
   }
 }
 
@@ -122,7 +128,7 @@ fn State.has_current_panel(self, program: Program) -> Bool {
     and program.is_graded_by(competition.judges)
 }
 
-fn State.supplies_part(self, competition: Str, part: Part) -> Bool {
+pub fn State.supplies_part(self, competition: Str, part: Part) -> Bool {
   if @element_types.get((competition, part.code)) != part.values { return false }
 
   jump = part.values.counts_as else return part.cap == part.values.cap
@@ -130,12 +136,11 @@ fn State.supplies_part(self, competition: Str, part: Part) -> Bool {
 }
 
 // Whether the call's parts are what its code stands for in that competition, with their values.
-fn State.supplies(self, competition: Str, call: Call) -> Bool {
+pub fn State.supplies(self, competition: Str, call: Call) -> Bool {
   is_spelled_out = if @element_types.has((competition, call.code)) {
     call.parts.size == 1 and call.parts[0].code == call.code
   } else {
-    pieces = call.code.split('+').list()
-    pieces.size == call.parts.size and every i in 0..pieces.size { pieces[i] == call.parts[i].code }
+    call.lists_its_parts()
   }
 
   is_spelled_out and call.parts.all(part => @supplies_part(competition, part))
