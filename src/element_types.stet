@@ -34,6 +34,10 @@ fn put(
 }
 
 fn set_values(edit state: State, competition: Str, code: Code, values: Values) {
+  // Scores are worked out from a program's row alone, so no values can change one.
+  claim identical(state.programs, (old state).programs)
+  claim if succeeds { state.element_types.row((competition, code)) == values }
+
   if values.counts_as is some(jump) {
     if jump == code or state.element_types.get((competition, jump))?.is_plain_jump() != true {
       fail error.bad_request(

@@ -101,9 +101,18 @@ fn part_for(state: State, competition: Str, code: Str) -> Part? {
   Part { code: try Code.of(code), values, cap }
 }
 
+spec fn is_combination(state: State, competition: Str, code: Code) -> Bool {
+  pieces = code.split('+').list()
+  2 <= pieces.size <= 3 and every piece in pieces {
+    Code.of(piece) is not none and state.element_types.row((competition, piece))?.kind == :jump
+  }
+}
+
 // A code that has values of its own is never split. Any other has to be a combination.
 fn call_of(state: State, competition: Str, code: Code) -> Call {
   claim if succeeds { result.code == code and state.supplies(competition, result) }
+  claim succeeds
+    == (state.element_types.has((competition, code)) or is_combination(state, competition, code))
 
   if part_for(state, competition, code) is some(whole) { return Call.single(whole) }
 

@@ -5,6 +5,7 @@ import server/store
 import ./call { Call, Part }
 import ./panel { Panel }
 import ./program { Program }
+import ./results { has_one_cap }
 import ./scoring { Values }
 
 pub type Name = Text
@@ -160,6 +161,15 @@ pub spec fn State.is_valid(self) -> Bool {
 }
 
 pub proof fn new_state_is_valid() { claim State {}.is_valid() }
+
+// The lemmas about caps ask that every attempt at a jump has the same cap. It's the organizer's.
+pub proof fn State.attempts_share_a_cap(self, id: Text, jump: Text) {
+  require @is_valid()
+
+  claim if @programs.row(id) is some(program) {
+    has_one_cap(program.elements, jump, @element_types.row((program.competition, jump))?.cap)
+  }
+}
 
 // Whether `rule` holds of each program that was edited, as it was and as it is.
 fn State.all_edits(self, before: State, rule: fn(Program, Program) -> Bool) -> Bool {
