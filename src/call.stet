@@ -16,7 +16,11 @@ pub fn Part.attempted(self) -> Str {
   if @values.counts_as is some(jump) { jump } else { @code }
 }
 
-pub fn Part.is_attempt_at(self, jump: Str) -> Bool { @attempted() == jump }
+pub fn Part.is_attempt_at(self, jump: Str) -> Bool {
+  claim result == (@values.counts_as == jump or @values.counts_as is none and @code == jump)
+
+  @attempted() == jump
+}
 
 pub const max_parts = 3
 

@@ -57,6 +57,7 @@ fn Worth.of(parts: [Part], is_over_cap: Bool) -> Worth {
 
   claim result.is_over_cap == is_over_cap
   claim result.base_value.units == parts.sum(part => part.values.base_value.units)
+  claim 0 <= result.base_value <= 3_000
 
   // The grades go by the part with the highest base value, and the earliest on a tie.
   claim any best in 0..parts.size {
@@ -97,6 +98,9 @@ pub fn score_of(elements: [Element], at: Size) -> Score? {
       and score.points == if own.is_over_cap { 0 } else { own.base_value + score.mean }
   }
 
+  // This is what keeps a total from overflowing.
+  claim if result is some(score) { -1_000 <= score.points <= 4_000 }
+
   marks = try elements[at].ballot.unsealed()
   worth = worth_of(elements, at)
   mean = mean_of(worth.scale, marks.map(mark => mark.grade))
@@ -121,6 +125,7 @@ pub fn holds_on(program: Program) -> List<Hold> {
 
 pub fn total_of(program: Program) -> Points? {
   spec all = program.elements
+  claim never panics
   claim (result is not none)
     == (program.is_finished and every element in all {
       not element.is_under_review and not element.ballot.is_sealed()
