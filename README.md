@@ -25,6 +25,9 @@ pending token, which can do nothing but `POST /me/token/confirm`. The old token 
   official has to renew before they next call or grade. Its calls and grades stand, and read as
   before. So until a judge renews, their token still shows their sealed grades. An older build can't
   open the data once anyone has begun to renew.
+- **Data from before combinations scores as it did.** A code that had values, even one such as
+  `3Lz+3T` or `3Lz<`, stays one jump with a cap of its own, and can't become a variant while it's in
+  use. Back up before upgrading, since an older build can't open the data afterward.
 
 This scores one triple Axel:
 
@@ -72,7 +75,7 @@ and that competition's caller and judges.
 | `POST /competitions` | organizer | Adds `{name, caller, judges}`, by officials' ids |
 | `GET /competitions`, `GET C` | assigned | Shows competitions and their officials |
 | `POST C/replacements` | organizer | Replaces a judge or the caller: `{absent, substitute}` |
-| `PUT C/element-types/CODE` | organizer | Sets `{kind, base_value, grade_points, cap?}` |
+| `PUT C/element-types/CODE` | organizer | Sets `{kind, base_value, grade_points, cap?, counts_as?}` |
 | `GET C/element-types` | assigned | Lists those values |
 | `POST C/programs` | organizer | Adds `{skater}` |
 | `GET C/programs` | assigned | Lists programs and their totals |
@@ -88,6 +91,16 @@ and that competition's caller and judges.
 
 - `kind` is `jump`, `spin` or `other`. `grade_points` has the points for the 11 grades from -5 to 5.
   `cap` is how many times a jump can score in one program.
+- A jump with `counts_as`, such as `3Lz<` with `"counts_as": "3Lz"`, is a variant. It earns by its own
+  values, under the cap of the jump that it names, and has no `cap` itself. Naming anything but
+  another of the competition's jumps that isn't a variant gets 400 `bad_variant`. Changing a code
+  that's in use gets 409 `in_use`.
+- A call's `code` may be a combination of two or three jumps, such as `3Lz<+3T`. A part that's empty
+  or has no values gets 400 `unknown_code`. Otherwise, a fourth part or one that isn't a jump gets
+  400 `bad_combination`. A code that has values of its own is never split.
+- A line's `jumps` lists each jump's `code`, `base_value` and `is_over_cap`, and is empty for a spin
+  or other element. The line's own `base_value` leaves out the jumps that are over their caps, unless
+  all of them are. Only then is its own `is_over_cap` true.
 - A held `total` is null, and `held_by` says why: `unfinished`, `under_review` or `missing_grades`.
 - While an element is sealed, its `grades`, `mean` and `points` are null. `waiting_for` names the
   judges who haven't graded, and a judge sees their `own_grade`.
@@ -120,16 +133,24 @@ and that competition's caller and judges.
 **Scores**
 - The mean leaves out one highest and one lowest value, is rounded to the nearest hundredth, and lies
   between the second lowest and the second highest. An element earns its base value plus that mean.
-- A jump earns nothing in place of that exactly when it's beyond its cap in the program's order.
-  That never happens to a first attempt, or to anything but a jump. As many attempts count as the cap
-  allows, and what's skated later never changes what an element earns.
+- A jump is beyond its cap exactly when as many attempts as the cap come before it, alone or combined,
+  variants included. That never happens to a first attempt, or to anything but a jump. The attempts
+  that score are the earliest, as many as the organizer's cap allows, and what's skated later never
+  changes what an element earns.
+- An element's base value is the sum of its parts that are within their caps, and its grades go by
+  the highest of those, the earliest on a tie. If there are none, both go by all of its jumps, and it
+  earns nothing.
+- The base value and the points for grades of a jump beyond its cap make no difference to the total.
+- Scores are worked out from a program's own row, and setting values changes no program.
 - There's a total exactly when the program is finished and no element is under review or missing
   grades. Otherwise `held_by` has just the reasons that apply.
-- A line, a sheet and a summary hold those very means, points and totals, and a sheet's lines add up
+- A line, a sheet and a summary hold those very jumps, means, points and totals, and a sheet's lines add up
   to its total. Any sheet that `GET P` returns is the stored program's, made for the signed-in user,
   who has a role in its competition.
 
 **Calls and access**
+- The check of a called code accepts just one that has values, or two or three jumps that do, joined
+  by `+`. Which of the two refusals any other gets is only tested.
 - Confirming puts the element at its position, and is refused only for a bad position or a full
   program. Striking removes just that element, works exactly when it's under review, and adds it to
   `struck` exactly when it's unsealed. Both keep the other elements as they were, in order, and
@@ -146,7 +167,10 @@ and that competition's caller and judges.
 - Nothing but their pending token replaces an official's current one. Revoking removes both.
 - Only the caller changes a program's calls, and only a review renames or strikes an element.
 - A program keeps its skater and its competition, and its elements stay in the order skated.
-- An element has its competition's values for its code, which can't change while it uses them.
+- An element has its competition's values for its code, or else for each part that its code lists, and
+  a variant has its jump's cap. None of those can change while it uses them, and its code can't be
+  given values while it's a combination.
+- A variant counts as a jump of its own competition that isn't a variant.
 - Only its author gives or changes a grade, and nobody changes an unsealed one. But a replacement
   withdraws sealed grades, and striking a sealed element removes all of its own.
 - Grades that a sheet has shown stay on it, in their element's line or in `struck`. That list only
@@ -167,13 +191,17 @@ and that competition's caller and judges.
 ## What's checked at run time, or only tested
 
 That a new element's id isn't already in its program is checked on every confirmation. The limits on
-names, codes, grades and values are checked as a request is read.
+names, codes, grades and values are checked as a request is read, as is that a variant is a jump with
+no cap.
 
 The rest is only tested:
 - Sign-in, and that the routes other than `GET P` make the access check before they show anything.
 - That every route refuses a token that stopped working while the request was arriving.
 - That a pending token is confirmed only by a request that's sent with it, and can do nothing else.
-- That a renewal can be completed whichever reply is lost, and that older data opens.
+- That a renewal can be completed whichever reply is lost, and that older data opens with its scores.
+- That a retry of a write that the previous build accepted gets its first reply. That's not tested
+  with a first token.
+- Which refusal bad values get, and that a code that's no longer in use can be corrected.
 - That a route accepts a valid request, saves what was asked for, and replies from what it saved.
 - That the lists, and the replies to writes, give away no sealed grade. Two runs that differ in one
   grade are compared on every route.
@@ -181,5 +209,6 @@ The rest is only tested:
 - Officials acting at the same time, and surviving a crash.
 - That no request by a caller or a judge adds more than 4 KB to the stored data.
 
-The tests compare two programs' sheets, field by field, with a plain model, on panels of every size.
+The tests compare two programs' sheets, field by field, with a plain model, on panels of every size and
+with combinations and variants.
 test/largest.py runs the largest competition through the built program.
