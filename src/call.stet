@@ -60,7 +60,6 @@ pub fn Call.lists_its_parts(self) -> Bool {
 
   var done = 0
   for piece in @code.split('+') {
-    invariant 0 <= done <= @parts.size and done <= @code.parts('+').size
     invariant _rest.remaining() == @code.parts('+')[done..]
     invariant every i in 0..done { @code.parts('+')[i] == @parts[i].code }
 

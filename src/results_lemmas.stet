@@ -8,8 +8,6 @@ proof fn count_by_element(elements: [Element], jump: Str) {
   if elements.size > 0 {
     last = elements.size - 1
     count_by_element(elements[..last], jump)
-    flat_map_join(elements[..last], elements[last..], element => element.call.parts)
-    prove skated(elements) == skated(elements[..last]) + elements[last].call.parts
   }
 }
 
@@ -106,7 +104,6 @@ pub proof fn earliest_attempts_score(
   }
 
   over_cap_by_count(elements, at, index)
-  over_cap_by_count(elements, later_at, later_index)
   prove attempts_before(elements, at, index, jump)
     <= attempts_before(elements, later_at, later_index, jump)
 }
@@ -118,15 +115,6 @@ spec fn has_same_attempts(one: [Part], other: [Part]) -> Bool {
   }
 }
 
-proof fn same_count(one: [Part], other: [Part], jump: Str, done: Size) {
-  require has_same_attempts(one, other) and done <= one.size
-
-  claim one[..done].count(part => part.is_attempt_at(jump))
-    == other[..done].count(part => part.is_attempt_at(jump))
-
-  if done > 0 { same_count(one, other, jump, done - 1) }
-}
-
 proof fn same_attempts_before(one: [Element], other: [Element], at: Size, index: Size, jump: Str) {
   require at < one.size and at < other.size and index <= one[at].call.parts.size
   require every i in 0..=at { has_same_attempts(one[i].call.parts, other[i].call.parts) }
@@ -134,7 +122,6 @@ proof fn same_attempts_before(one: [Element], other: [Element], at: Size, index:
 
   claim attempts_before(one, at, index, jump) == attempts_before(other, at, index, jump)
 
-  same_count(one[at].call.parts, other[at].call.parts, jump, index)
   if at > 0 {
     same_attempts_before(one, other, at - 1, one[at - 1].call.parts.size, jump)
   }
@@ -148,7 +135,6 @@ proof fn same_caps(one: [Element], other: [Element], at: Size) {
     is_part_over_cap(one, at, index) == is_part_over_cap(other, at, index)
   } by {
     over_cap_by_count(one, at, index)
-    over_cap_by_count(other, at, index)
     same_attempts_before(one, other, at, index, one[at].call.parts[index].attempted())
   }
 }
