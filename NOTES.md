@@ -1,7 +1,11 @@
 # Notes
 
 ## Open questions
-There are none.
+- **Is it acceptable that a judge's figures wait for unsealing?** The ticket asks for every grade
+  given, but an average that moved with a sealed grade would give that grade away, against rule 1.
+  So a sealed grade counts only when its author reads their own figures. For everyone else, the
+  organizer included, it joins `grades_given` and `average_grade` together, once the whole panel has
+  graded that element, so that the two always describe the same grades.
 
 ## Rules that must always hold
 1. Nobody else sees my grade, or a mean made from it, until the whole panel has graded that element.
@@ -28,6 +32,9 @@ There are none.
     grades.
 14. Nothing that the organizer does to values changes what a confirmed element earns.
 15. A variant counts as another jump of its competition, which isn't itself a variant.
+16. A judge's figures are made from their own grades in that competition, and no grade is counted
+    twice.
+17. A judge's average is never below the lowest of the grades that it counts, or above the highest.
 
 ## Other rules
 - There's one organizer, who runs every competition. To an official with no role in a competition,
@@ -46,6 +53,13 @@ There are none.
   hundredths, with halves going away from zero, and the total isn't rounded again.
 - A substitute grades every element that's still sealed. The absent judge's grades for those are
   withdrawn unseen, even if they come back later. Their unsealed grades stand.
+- A judge's figures cover all of a competition's programs, finished or not, and elements that are
+  under review, over their caps or listed in `struck`. A changed grade counts once, as it stands. One
+  that was withdrawn, or struck while sealed, no longer counts, even for its author.
+- A judge's average is of the grades and not their points, with nothing trimmed. It's rounded to
+  hundredths, with halves going away from zero.
+- A substitute doesn't inherit the absent judge's figures, and a judge who returns goes on from their
+  own.
 - Revoking a token doesn't take a judge off a panel. Elements wait for them until they're replaced.
 - Judges may grade an element that's under review. Its points, and those of later jumps, follow the
   calls as they stand, so they're provisional until there's a total.
