@@ -60,6 +60,12 @@ pub fn Ballot.own_grade(self, author: Reader) -> Grade? {
   @seats.first_where(seat => seat.judge == author.owner)?.grade
 }
 
+// Returns none if the judge hasn't graded, or if their grade is sealed from this reader.
+pub fn Ballot.grade_of(self, judge: Str, reader: Reader) -> Grade? {
+  if judge != reader.owner and @is_sealed() { return none }
+  @seats.first_where(seat => seat.judge == judge)?.grade
+}
+
 pub data Mark { judge: Text, grade: Grade }
 
 // Returns none until the whole panel has graded.

@@ -2,11 +2,14 @@
 import error
 import json { Json }
 import server/http { Created, Reply, Request, Response, SignedIn, Staff }
+import server/private_rows { Reader }
 import server/verbs { Verbs }
 import ./access { User }
+import ./figures { Average, average_of, grades_in }
 import ./paging { Listed, Wanted }
 import ./panel { Panel, substituted }
 import ./program { Program }
+import ./scoring { Grade }
 import ./state { Competition, database, Name, State }
 
 pub fn add_routes(edit router: http.Router<Text>) {
@@ -74,10 +77,39 @@ fn list(user: SignedIn<Text>, request: Request, wanted: Wanted) -> Listed<Compet
   })
 }
 
-fn show(user: SignedIn<Text>, request: Request, competition: Str) -> CompetitionView {
-  database.read(request, state => {
-    viewer = access.enter(state, User.reading(state, user), competition)
-    view(state, competition, viewer.competition)
+pub data JudgeView { id: Text, name: Text, grades_given: Int, average_grade: Average? }
+JudgeView is Json { writes_null = true }
+
+pub data Overview is Json { id: Text, name: Text, caller: Assigned, judges: List<JudgeView> }
+
+fn show(user: SignedIn<Text>, request: Request, competition: Str) -> Overview {
+  database.read(request, state => read_overview(state, user, competition))
+}
+
+// This is the whole reply to `GET /competitions/ID`.
+pub fn read_overview(state: State, user: SignedIn<Text>, id: Str) -> Overview {
+  viewer = access.enter(state, User.reading(state, user), id)
+  Overview {
+    id,
+    name: viewer.competition.name,
+    caller: assigned(state, viewer.competition.caller),
+    judges: viewer.competition.judges.map(judge => {
+      grades = grades_by(state, id, judge, viewer.reader)
+      JudgeView {
+        id: judge,
+        name: assigned(state, judge).name,
+        grades_given: grades.size,
+        average_grade: average_of(grades),
+      }
+    }),
+  }
+}
+
+// The judge's grades in all of a competition's programs, which are too large to copy.
+pub fn grades_by(state: State, competition: Str, judge: Str, reader: Reader) -> List<Grade> {
+  state.programs.all_with_key(it => it.competition, competition).keys().flat_map(id => {
+    state.programs.read(id, program => grades_in(program, judge, reader))
+      else panic("the index has just listed it")
   })
 }
 

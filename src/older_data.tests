@@ -88,6 +88,12 @@ test "data from before combinations keeps its scores, and its officials are stil
   })
 }
 
+test "grades in older data count toward the judges' figures" with scenarios {
+  with_data(before_combinations, () => {
+    expect older_rink().figures(organizer()) == "4 1.00, 4 2.00, 4 5.00"
+  })
+}
+
 test "a retry of a write that the older server accepted gets its first reply" with scenarios {
   with_data(before_combinations, now: written_at + 1h, () => {
     tess = older_rink().caller.client.with_header("idempotency-key", "fourth")

@@ -138,6 +138,16 @@ pub fn Rink.review_and_strike(self, element: Str) {
 // The total as JSON, which is "null" while it's held.
 pub fn total(program: Str) -> Text { organizer().get(program).json_at("total") }
 
+// Each judge's `grades_given` and `average_grade`, as in "2 0.50, 0 null, 2 -1.00".
+pub fn Rink.figures(self, reader: TestClient) -> Text {
+  reply = reader.get(@path)
+  List
+    .filled_by(reply.int_at("judges.size"), seat => {
+      "{reply.int_at("judges.{seat}.grades_given")} {reply.json_at("judges.{seat}.average_grade")}"
+    })
+    .join(", ")
+}
+
 pub fn Rink.replace(self, absent: Person, substitute: Person) -> Reply {
   body = json.object().put("absent", absent.id).put("substitute", substitute.id).finish()
   organizer().post("{@path}/replacements", body)
