@@ -71,6 +71,29 @@ test "a judge's last grade either beats a strike and stays on the sheet, or noth
   })
 }
 
+test "a read that races the last grade and a strike counts all of the element's grades once, or none" {
+  with_server(() => {
+    rink = open_rink()
+    jump = rink.confirm(rink.add_program(), "3A")
+    rink.grade(jump, [0, 4])
+    expect rink.open_review(jump).status() == 200
+
+    answers = simulate(only: [], () => tasks.map_index(3, i => match i {
+      0 => "{rink.judges[2].grade(jump, 1).status()}"
+      1 => "{rink.caller.client.delete(jump).status()}"
+      else => rink.figures(organizer())
+    }))
+
+    (blank, graded) = ("0 null, 0 null, 0 null", "1 0.00, 1 4.00, 1 1.00")
+    expect answers[1] == "204"
+    if answers[0] == "200" {
+      expect (answers[2] == blank or answers[2] == graded) and rink.figures(organizer()) == graded
+    } else {
+      expect answers[0] == "404" and answers[2] == blank and rink.figures(organizer()) == blank
+    }
+  })
+}
+
 test "a change of values either beats a combination's call, or is refused" {
   with_server(() => {
     rink = open_rink()

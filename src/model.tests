@@ -348,8 +348,29 @@ fn Model.check_sheet(self, sheet: Reply, routine: Routine, reader_id: Str) {
   }
 }
 
-// Compares both skaters' sheets, and their rows in the list.
+fn Model.check_figures(self, reader: Person) {
+  shown = reader.client.get(@rink.path)
+  expect shown.int_at("judges.size") == @rink.judges.size
+  elements = @routines.flat_map(routine => routine.skated + routine.struck)
+  for seat, judge in @rink.judges {
+    marks = elements
+      .filter(element => element.marks.size == @rink.judges.size or judge.id == reader.id)
+      .filter_map(element => element.marks.get(judge.id))
+    average = if marks.is_empty() {
+      none
+    } else {
+      (F64(100 * marks.sum()) / F64(marks.size)).round().to_int()
+    }
+
+    expect shown.text_at("judges.{seat}.id") == judge.id
+    expect shown.int_at("judges.{seat}.grades_given") == marks.size
+    expect hundredths(shown, "judges.{seat}.average_grade") == average
+  }
+}
+
+// Compares the judges' figures, both skaters' sheets, and their rows in the list.
 fn Model.check(self, reader: Person) {
+  @check_figures(reader)
   listed = reader.client.get("{@rink.path}/programs")
   expect listed.int_at("items.size") == 2
   for row, routine in @routines {
