@@ -62,6 +62,18 @@ pub fn Ballot.own_grade(self, author: Reader) -> Grade? {
 
 // Returns none if the judge hasn't graded, or if their grade is sealed from this reader.
 pub fn Ballot.grade_of(self, judge: Str, reader: Reader) -> Grade? {
+  claim if result is not none {
+    any seat in @seats { seat.judge == judge and seat.grade == result }
+  }
+
+  claim if judge == reader.owner { result == @own_grade(reader) }
+  claim match @unsealed() {
+    some(marks) => every mark in marks {
+      if mark.judge == judge { result == mark.grade }
+    }
+    none => judge == reader.owner or result is none
+  }
+
   if judge != reader.owner and @is_sealed() { return none }
   @seats.first_where(seat => seat.judge == judge)?.grade
 }
@@ -99,6 +111,7 @@ pub proof fn Ballot.keeps_secret(self, other: Ballot, reader: Reader) {
   claim @waiting_for() == other.waiting_for()
   claim @own_grade(reader) == other.own_grade(reader)
   claim @unsealed() == other.unsealed()
+  claim every judge: Text { @grade_of(judge, reader) == other.grade_of(judge, reader) }
 }
 
 // Sets the author's grade, which they may change for as long as it's sealed.

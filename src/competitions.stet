@@ -2,7 +2,7 @@
 import error
 import json { Json }
 import server/http { Created, Reply, Request, Response, SignedIn, Staff }
-import server/private_rows { Reader }
+import server/private_rows { read_as, Reader }
 import server/verbs { Verbs }
 import ./access { User }
 import ./figures { Average, average_of, grades_in }
@@ -10,7 +10,7 @@ import ./paging { Listed, Wanted }
 import ./panel { Panel, substituted }
 import ./program { Program }
 import ./scoring { Grade }
-import ./state { Competition, database, Name, State }
+import ./state { Competition, database, Name, organizer_role, State }
 
 pub fn add_routes(edit router: http.Router<Text>) {
   router.write("POST /competitions", create)
@@ -77,17 +77,31 @@ fn list(user: SignedIn<Text>, request: Request, wanted: Wanted) -> Listed<Compet
   })
 }
 
-pub data JudgeView { id: Text, name: Text, grades_given: Int, average_grade: Average? }
+data JudgeView { id: Text, name: Text, grades_given: Int, average_grade: Average? }
 JudgeView is Json { writes_null = true }
 
-pub data Overview is Json { id: Text, name: Text, caller: Assigned, judges: List<JudgeView> }
+data Overview is Json { id: Text, name: Text, caller: Assigned, judges: List<JudgeView> }
 
 fn show(user: SignedIn<Text>, request: Request, competition: Str) -> Overview {
+  claim if succeeds { read_overview(_, user, competition) returned result }
+
   database.read(request, state => read_overview(state, user, competition))
 }
 
 // This is the whole reply to `GET /competitions/ID`.
-pub fn read_overview(state: State, user: SignedIn<Text>, id: Str) -> Overview {
+fn read_overview(state: State, user: SignedIn<Text>, id: Str) -> Overview {
+  claim if succeeds {
+    state.competitions.row(id) is some(stored)
+      and (user.role == organizer_role or stored.has_official(user.id))
+      and result.judges.size == stored.judges.size
+      and every seat, shown in result.judges {
+        grades = grades_by(state, id, stored.judges[seat], read_as(user.id))
+        shown.id == stored.judges[seat]
+          and shown.grades_given == grades.size
+          and shown.average_grade == average_of(grades)
+      }
+  }
+
   viewer = access.enter(state, User.reading(state, user), id)
   Overview {
     id,
@@ -107,10 +121,29 @@ pub fn read_overview(state: State, user: SignedIn<Text>, id: Str) -> Overview {
 
 // The judge's grades in all of a competition's programs, which are too large to copy.
 pub fn grades_by(state: State, competition: Str, judge: Str, reader: Reader) -> List<Grade> {
-  state.programs.all_with_key(it => it.competition, competition).keys().flat_map(id => {
+  // They come from each of its programs once, and from no other.
+  spec ids = program_ids(state, competition)
+  claim result == ids.flat_map(id => match state.programs.row(id) {
+    some(program) => grades_in(program, judge, reader)
+    none => []
+  })
+
+  program_ids(state, competition).flat_map(id => {
     state.programs.read(id, program => grades_in(program, judge, reader))
       else panic("the index has just listed it")
   })
+}
+
+pub fn program_ids(state: State, competition: Str) -> List<Text> {
+  claim every id: Text {
+    result.has(id) == (state.programs.row(id)?.competition == competition)
+  }
+
+  claim every i in 0..result.size {
+    every j in 0..i { result[j] < result[i] }
+  }
+
+  state.programs.all_with_key(it => it.competition, competition).keys()
 }
 
 data Replacement is Json { absent: Text, substitute: Text }

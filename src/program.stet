@@ -5,7 +5,7 @@ import error
 import ./ballot { Ballot, Mark }
 import ./call { Call }
 import ./panel { Panel, substituted }
-import ./scoring { Code }
+import ./scoring { Code, Grade }
 
 pub data Element { id: Text, call: Call, ballot: Ballot, is_under_review: Bool = false }
 
@@ -29,6 +29,15 @@ pub fn Element.close_review(edit self, take call: Call) {
 
 // What's kept of an element that was struck after its grades were unsealed.
 pub data Struck { id: Text, code: Code, grades: List<Mark> }
+
+pub fn Struck.grade_of(self, judge: Str) -> Grade? {
+  claim (result is not none) == @grades.any(mark => mark.judge == judge)
+  claim if result is some(grade) {
+    @grades.any(mark => mark.judge == judge and mark.grade == grade)
+  }
+
+  @grades.first_where(mark => mark.judge == judge)?.grade
+}
 
 pub const max_elements = 50
 pub type Elements = List<Element> where it.size <= max_elements

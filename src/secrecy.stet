@@ -2,6 +2,8 @@
 import error
 import server/http { SignedIn }
 import server/private_rows { Reader }
+import ./competitions { grades_by, program_ids }
+import ./figures { grades_in }
 import ./program { Element, Program }
 import ./programs { read_sheet }
 import ./scoring { Grade }
@@ -108,4 +110,60 @@ pub fn sealed_grade_changes_no_reply(
   sheet_of("", one, reader) == sheet_of("", other, reader)
     and line_of(one, shown, reader) == line_of(other, shown, reader)
     and summary_of("", one) == summary_of("", other)
+}
+
+proof fn same_grades(one: [Element], other: [Element], judge: Str, reader: Reader) {
+  require one.size == other.size
+  require every at, element in one {
+    element.ballot.differs_in_secret(other[at].ballot, reader.owner)
+  }
+
+  claim one.filter_map(element => element.ballot.grade_of(judge, reader))
+    == other.filter_map(element => element.ballot.grade_of(judge, reader))
+
+  if one.size > 0 {
+    last = one.size - 1
+    one[last].ballot.keeps_secret(other[last].ballot, reader)
+    same_grades(one[..last], other[..last], judge, reader)
+  }
+}
+
+// The two states have the same programs, except for other judges' sealed grades.
+spec fn all_differ_in_secret(one: State, other: State, reader_id: Str) -> Bool {
+  every id: Text {
+    match (one.programs.row(id), other.programs.row(id)) {
+      (some(this), some(that)) => differ_in_secret(this, that, reader_id)
+      (none, none) => true
+      _ => false
+    }
+  }
+}
+
+// Other judges' sealed grades, in any number of programs, make no difference to the grades that a
+// judge's figures are made from.
+pub proof fn sealed_grades_change_no_figures(
+  one: State,
+  other: State,
+  competition: Str,
+  judge: Str,
+  reader: Reader,
+) {
+  require all_differ_in_secret(one, other, reader.owner)
+
+  claim grades_by(one, competition, judge, reader) == grades_by(other, competition, judge, reader)
+
+  same_members_sorted(
+    program_ids(one, competition),
+    program_ids(other, competition),
+    (a, b) => a < b,
+  )
+  prove every id: Text {
+    if one.programs.row(id) is some(this) and other.programs.row(id) is some(that) {
+      grades_in(this, judge, reader) == grades_in(that, judge, reader)
+    }
+  } by {
+    if one.programs.row(id) is some(this) and other.programs.row(id) is some(that) {
+      same_grades(this.elements, that.elements, judge, reader)
+    }
+  }
 }
