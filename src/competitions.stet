@@ -15,10 +15,10 @@ import ./state { Competition, database, Name, organizer_role, State }
 pub fn add_routes(edit router: http.Router<Text>) {
   router.write("POST /competitions", create)
   router.read("GET /competitions", list)
-  router.read("GET /competitions/:competition", show)
 
-  // This may rewrite every program in the competition, which has to be done in one change.
+  // These go through every program in the competition, in one read or one change.
   router.with(http.Options { cpu: 5s }, group => {
+    group.read("GET /competitions/:competition", show)
     group.write("POST /competitions/:competition/replacements", replace_official)
   })
 }

@@ -1,9 +1,13 @@
 #!/usr/bin/env python3
-"""Runs the built server with the largest competition that its limits allow, and kills it."""
+"""Runs the built server with the largest competition that its limits allow, and kills it.
+
+It grades two programs. With --fully-graded it goes on to grade the rest, which takes minutes.
+"""
 import http.client
 import json
 import os
 import subprocess
+import sys
 import threading
 import time
 from concurrent.futures import ThreadPoolExecutor
@@ -96,15 +100,31 @@ try:
         lines = call(ORGANIZER, "GET", program)["elements"]
         return [f"{program}/elements/{line['id']}" for line in lines]
 
-    def grade_all(judge):
-        for element in elements_of(programs[0]) + elements_of(programs[1]):
-            call(judge["token"], "PUT", f"{element}/grade", {"grade": 5})
+    def grade_all(chosen):
+        elements = [element for program in chosen for element in elements_of(program)]
+
+        def grade_as(judge):
+            for element in elements:
+                call(judge["token"], "PUT", f"{element}/grade", {"grade": 5})
+
+        in_parallel(grade_as, judges)
+
+    def check_figures(count):
+        def read_as(token):
+            shown = call(token, "GET", competition)["judges"]
+            figures = [(judge["grades_given"], judge["average_grade"]) for judge in shown]
+            assert figures == [(count, 5)] * JUDGES, figures
+
+        # Even one read takes a new thread, since this one's connection may have timed out.
+        tokens = [ORGANIZER] + [judge["token"] for judge in judges]
+        timed("read the figures", lambda: in_parallel(read_as, [ORGANIZER]))
+        timed("read them 16 at once, four times", lambda: in_parallel(read_as, tokens * 4))
 
     def strike(element):
         call(caller["token"], "POST", f"{element}/review")
         call(caller["token"], "DELETE", element, status=204)
 
-    timed("grade two programs", lambda: in_parallel(grade_all, judges))
+    timed("grade two programs", lambda: grade_all(programs[:2]))
     timed("strike all of one", lambda: in_parallel(strike, elements_of(programs[1])))
 
     server.kill()
@@ -116,6 +136,11 @@ try:
     path = f"{competition}/programs?limit=200"
     page = timed("list programs", lambda: call(ORGANIZER, "GET", path))
     assert sum(program["total"] is not None for program in page["items"]) == 2
+    check_figures(2 * ELEMENTS)
+
+    if "--fully-graded" in sys.argv:
+        timed("grade the rest", lambda: grade_all(programs[2:]))
+        check_figures(PROGRAMS * ELEMENTS)
 
     server.terminate()
     assert server.wait(30) == 0, "the server didn't stop cleanly"
