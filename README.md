@@ -73,7 +73,8 @@ and that competition's caller and judges.
 | `POST /me/token` | any official | Returns a pending token, and cancels any earlier one |
 | `POST /me/token/confirm` | any official | Makes the pending token that it's sent with current. With a current token it changes nothing, and gets 403 if that's a first token |
 | `POST /competitions` | organizer | Adds `{name, caller, judges}`, by officials' ids |
-| `GET /competitions`, `GET C` | assigned | Shows competitions and their officials |
+| `GET /competitions` | assigned | Lists competitions and their officials |
+| `GET C` | assigned | Shows one, with each judge's figures |
 | `POST C/replacements` | organizer | Replaces a judge or the caller: `{absent, substitute}` |
 | `PUT C/element-types/CODE` | organizer | Sets `{kind, base_value, grade_points, cap?, counts_as?}` |
 | `GET C/element-types` | assigned | Lists those values |
@@ -108,6 +109,10 @@ and that competition's caller and judges.
   with its `id`, `code` and `grades`. They earn nothing, count toward no cap and hold no total, and
   their routes answer 404. They do count toward a program's 50 elements. An element that's struck
   while sealed goes altogether, with its grades unseen.
+- In `GET C`, each of the current `judges` has two figures for that competition: `grades_given`, and
+  `average_grade`, which is null if there are none. **A sealed grade counts only when its author is
+  the reader,** since the average would give it away. For everyone else, it joins both figures once
+  the whole panel has graded that element.
 - A list has `items` and `next`. Pass `?from=NEXT` for the next page, and `limit` for up to 200.
 - A refusal is `{"error": CODE, "message": …}`.
 - Send an `Idempotency-Key` header with a write that you may retry. Without one, confirming an
@@ -147,6 +152,14 @@ and that competition's caller and judges.
 - A line, a sheet and a summary hold those very jumps, means, points and totals, and a sheet's lines add up
   to its total. Any sheet that `GET P` returns is the stored program's, made for the signed-in user,
   who has a role in its competition.
+
+**Judges' figures**
+- Any reply that `GET C` returns is for someone with a role there, and lists the current panel in
+  order. A judge's figures count each of their own grades that the reader may see, struck or not,
+  exactly once, from all of that competition's programs and from no other's.
+- Which sealed grades other judges gave makes no difference to the figures that a reader gets.
+- An average is null exactly when no grade counts. It's rounded to the nearest hundredth, with halves
+  going away from zero, and lies between the lowest and the highest grade that it counts.
 
 **Calls and access**
 - The check of a called code accepts just one that has values, or two or three jumps that do, joined
@@ -195,10 +208,11 @@ names, codes, grades and values are checked as a request is read, as is that a v
 no cap.
 
 The rest is only tested:
-- Sign-in, and that the routes other than `GET P` make the access check before they show anything.
+- Sign-in, and that the routes other than `GET P` and `GET C` make the access check before they show anything.
 - That every route refuses a token that stopped working while the request was arriving.
 - That a pending token is confirmed only by a request that's sent with it, and can do nothing else.
 - That a renewal can be completed whichever reply is lost, and that older data opens with its scores.
+- That grades in older data count toward the judges' figures.
 - That a retry of a write that the previous build accepted gets its first reply. That's not tested
   with a first token.
 - Which refusal bad values get, and that a code that's no longer in use can be corrected.
@@ -209,6 +223,8 @@ The rest is only tested:
 - Officials acting at the same time, and surviving a crash.
 - That no request by a caller or a judge adds more than 4 KB to the stored data.
 
-The tests compare two programs' sheets, field by field, with a plain model, on panels of every size and
-with combinations and variants.
-test/largest.py runs the largest competition through the built program.
+The tests compare two programs' sheets and the judges' figures, field by field, with a plain model, on
+panels of every size and with combinations and variants.
+test/largest.py runs the largest competition through the built program. slow/fully_graded.sh also gives
+all of its 375,000 grades before it reads the figures. That takes about ten minutes, so the gate doesn't
+run it.
