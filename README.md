@@ -123,8 +123,8 @@ and that competition's caller and judges.
 ## What's proved
 
 **Sealed grades**
-- Which sealed grades other judges gave makes no difference to the reply to `GET P`, even a refusal.
-  Nor does it to any line, sheet or summary that's made for that reader. Who has graded isn't secret.
+- A reader gets the same reply to `GET P`, even a refusal, whichever sealed grades other judges gave.
+  For other routes, that's only tested. Who has graded isn't secret.
 - An element is sealed until every judge on it has graded, and shows no grades, mean or points until
   then, apart from the reader's own grade.
 - An element has 3 to 15 judges, and none twice. Giving a grade changes only its author's, and
@@ -136,41 +136,41 @@ and that competition's caller and judges.
   reaches every program in that competition, and none in another.
 
 **Scores**
-- The mean leaves out one highest and one lowest value, is rounded to the nearest hundredth, and lies
-  between the second lowest and the second highest. An element earns its base value plus that mean.
-- A jump is beyond its cap exactly when as many attempts as the cap come before it, alone or combined,
-  variants included. That never happens to a first attempt, or to anything but a jump. The attempts
-  that score are the earliest, as many as the organizer's cap allows, and what's skated later never
-  changes what an element earns.
+- The mean of the grades' points leaves out one highest and one lowest, is rounded to the nearest
+  hundredth, and lies between the second lowest and the second highest. An element earns its base value
+  plus that mean.
+- Just the earliest attempts at a jump score, as many as the organizer's cap allows, whether they're
+  alone, combined or variants. A first attempt is never beyond a cap, and nor is anything but a jump.
+  What's skated later never changes what an element earns.
 - An element's base value is the sum of its parts that are within their caps, and its grades go by
   the highest of those, the earliest on a tie. If there are none, both go by all of its jumps, and it
   earns nothing.
 - The base value and the points for grades of a jump beyond its cap make no difference to the total.
-- Scores are worked out from a program's own row, and setting values changes no program.
+- Setting values changes no program or score.
 - There's a total exactly when the program is finished and no element is under review or missing
   grades. Otherwise `held_by` has just the reasons that apply.
-- A line, a sheet and a summary hold those very jumps, means, points and totals, and a sheet's lines add up
-  to its total. Any sheet that `GET P` returns is the stored program's, made for the signed-in user,
-  who has a role in its competition.
+- A sheet shows the scores that these rules give, and its lines add up to its total.
+- `GET P` shows the stored program's sheet, and only to someone with a role in its competition.
 
 **Judges' figures**
-- Any reply that `GET C` returns is for someone with a role there, and lists the current panel in
-  order. A judge's figures count each of their own grades that the reader may see, struck or not,
-  exactly once, from all of that competition's programs and from no other's.
-- Which sealed grades other judges gave makes no difference to the figures that a reader gets.
+- `GET C` answers only someone with a role there, and lists the current panel's ids in order, each with
+  that judge's figures. The name beside each id is only tested.
+- A judge's figures count each of their unsealed grades once, struck or not, from all of that
+  competition's programs and from no other's. Their sealed grades count too when they're the reader.
+- A reader gets the same figures, whichever sealed grades other judges gave.
 - An average is null exactly when no grade counts. It's rounded to the nearest hundredth, with halves
   going away from zero, and lies between the lowest and the highest grade that it counts.
 
 **Calls and access**
+- The access check lets just the organizer and a competition's officials read, just its caller call,
+  and just its judges grade. To call or grade, they also have to have renewed their token.
 - The check of a called code accepts just one that has values, or two or three jumps that do, joined
   by `+`. Which of the two refusals any other gets is only tested.
-- Confirming puts the element at its position, and is refused only for a bad position or a full
-  program. Striking removes just that element, works exactly when it's under review, and adds it to
-  `struck` exactly when it's unsealed. Both keep the other elements as they were, in order, and
-  replacing a judge changes no call or place.
+- Once those checks pass, confirming puts the element at its position, unless the position is bad or
+  the program is full. Striking works exactly when the element is under review, and adds it to
+  `struck` exactly when it's unsealed. Both keep the other elements' calls, grades and order.
+- Replacing a judge changes no call, and moves no element.
 - Finishing a program, or taking that back, changes nothing else in it.
-- The access check lets just the organizer and a competition's officials read, just its caller call,
-  and just its judges grade. It refuses them only a call or a grade before they have renewed.
 
 **Every route's changes.** No route can break these rules, which are also checked before each save.
 - Only the organizer adds and revokes officials, assigns them, supplies values and adds programs. An
@@ -186,7 +186,7 @@ and that competition's caller and judges.
 - A variant counts as a jump of its own competition that isn't a variant.
 - Only its author gives or changes a grade, and nobody changes an unsealed one. But a replacement
   withdraws sealed grades, and striking a sealed element removes all of its own.
-- Grades that a sheet has shown stay on it, in their element's line or in `struck`. That list only
+- Unsealed grades stay on the sheet, in their element's line or in `struck`. That list only
   grows, at its end, and only by unsealed elements.
 - A sealed element waits for the competition's current panel, whose size never changes. It's unsealed
   only when all of those judges have graded.
@@ -194,12 +194,16 @@ and that competition's caller and judges.
 ### Where the proofs stop
 - They take Stet's store and HTTP library on trust, and say nothing of timing or of a call that
   panics.
-- To them, whoever signs in as a judge is that judge. They don't see which token a request has, so
-  that a first token stops working once it's replaced is only tested.
-- The proofs about every route hold for any data that these routes can build from an empty store.
-  At startup the store refuses damaged files, but nothing checks the stored rules against older data.
+- To them, whoever signs in as a judge is that judge, even an organizer who has kept the judge's first
+  token. It's only tested that a token stops working once it's replaced or revoked.
 - They show that routes pass the rules in src/state.stet. That those rules refuse a bad change is
   tested, by making such changes.
+- The caps see a combination's jumps only if its code has no values of its own. If the organizer
+  enters `3Lz+3T` as a jump, the caps on `3Lz` and `3T` neither count it nor limit it.
+- The proofs about every route hold for any data that these routes can build from an empty store.
+  Nothing checks the stored rules against older data.
+- The store refuses most damaged files at startup. But if a file is cut short after a crash, as by a
+  bad copy, it can open without the latest calls and grades.
 
 ## What's checked at run time, or only tested
 
@@ -217,8 +221,8 @@ The rest is only tested:
   with a first token.
 - Which refusal bad values get, and that a code that's no longer in use can be corrected.
 - That a route accepts a valid request, saves what was asked for, and replies from what it saved.
-- That the lists, and the replies to writes, give away no sealed grade. Two runs that differ in one
-  grade are compared on every route.
+- That nothing else gives away a sealed grade: the lists, the replies to writes, and the rest of
+  `GET C`. Two runs that differ in one grade are compared on every route.
 - Writing the replies as JSON, paging, and the limit of 500 programs.
 - Officials acting at the same time, and surviving a crash.
 - That no request by a caller or a judge adds more than 4 KB to the stored data.
