@@ -1,5 +1,55 @@
 # Reviews
 
+## 2027-01-07, at 7ed0724
+**No bug was found.** This review looked where the one below didn't, and its seven gaps still stand.
+
+### For the owner to decide
+Each was seen on the built server. The worst come first.
+
+1. **A judge needn't notice that the organizer has their token.** README.md says that they'd find their
+   first token refused. But the organizer can renew Zoe's token and hand her the renewed one as her
+   first. It works, she grades -4, and the organizer's copy reads that sealed grade. Her only sign is
+   that it never gets `token_not_renewed`. So tell officials to renew even a token that already works.
+2. **A review can change a final total, and leave nothing on the sheet.** A finished `3Lz` graded
+   (5, 5, 5) totals 8.85. The caller renames it `2T`, the total is 1.95, and nothing shows the review or
+   the earlier code. A judge can also be taken off the panel, made the caller, and rename an element
+   that they graded.
+3. **A variant that's entered without `counts_as` escapes its cap.** With `3Lz` (5.90, cap 2) and `3Lz<`
+   (4.72), the program `3Lz`, `3Lz`, `3Lz<`, all graded 0, totals 16.52 in place of 11.80, with no
+   warning. Adding `counts_as` afterward gets 409 `in_use`.
+4. **Restoring a backup brings a revoked token back.** Stop, copy the data, start, revoke Bo and restore
+   the copy. Bo's token reads sheets again. README.md advises a backup, but not revoking again after one.
+5. **A variant with a `+` in its code can't be combined.** With `3Lz+REP` (counting as `3Lz`) and `2T`
+   both entered, calling `3Lz+REP+2T` gets 400 `unknown_code`.
+6. **A judge can be told that a withdrawn grade was done.** Ann grades with an idempotency key, is
+   replaced and returns. Her retry gets 409 `already_done`, though she has no grade there now. The
+   sheet does show that it's waiting for her.
+7. **An `ORGANIZER_TOKEN` that ends in a newline is accepted,** as when it's read from a file. The server
+   starts, and the organizer gets 401.
+
+### What was tried
+All of it ran over HTTP against the built server.
+- **Replacing a judge in the largest competition,** with the longest codes and values, and 14 of the 15
+  grades given on all 25,000 elements. It took about 1 s, even while others graded and read, and wrote
+  under half of the store's limit for a change. After each of 14 kills around one, the panel and the
+  72 or more programs that were sampled agreed. It works with `STET_MEMORY=512M`. With 256M it gets 507,
+  and grading goes on.
+- **Races on four cores.** Twenty threads called, reviewed, struck, graded and replaced judges at once,
+  in 21,000 writes. None got a 5xx, and no unsealed grade changed or had the wrong author. Totals added
+  up, and the figures matched the sheets after a kill.
+- **The data's files, while five judges graded.** SIGTERM and a limit on a file's size lost no
+  acknowledged grade, and kept no refused one. Moving, removing or swapping the folder, or cutting the
+  journal, stopped writes with 503. A linked folder opens, and files that link out of it are refused.
+- **Upgrading.** A store of 500 programs from the build at a7f1fb2 kept every sheet through 25 kills
+  around its upgrade. Its programs then took a substitute, new variants and combinations, renames and
+  strikes. The old build refused the data afterward, as README.md says.
+- **Leaks and strangers.** 555 reads with cursors from other lists, whole or altered, showed no other
+  competition's rows. Headers and HEAD don't change with a sealed grade. After 20,000 made-up tokens,
+  real ones still worked. Changing `ORGANIZER_TOKEN` ends the old one.
+- **Keys and numbers.** A judge's 100,001st key gets 429, even after a kill, and grading without a key
+  still works. Keys of 20,000 bytes repeat properly. `3.0`, `"5.90"` and `59e-1` are read exactly, and
+  `2.5` and `5.905` are refused. README.md's example prints 9.6.
+
 ## 2027-01-07, at 4e308d7
 **No bug was found.**
 
