@@ -102,3 +102,47 @@ test "a retry of a write that the older server accepted gets its first reply" wi
     expect reply.json_at("points") == "null" and total(mia) == "31.08"
   })
 }
+
+// test/before_graded_as has the third layout. `3Lz+3T` (10.10) and `3Lz<` (4.70) are jumps with no
+// cap there. Mia has skated 3Lz, 3Lz, 3Lz+3T and 3Lz<, each graded 0. Noor's first element was
+// graded 5, 5 and 5 as a 3Lz, was renamed 2T, and is under review again. Her 3T waits for Cy.
+const before_graded_as: [(Str, [u8])] = embed "../test/before_graded_as/"
+const cup_mia = "/programs/066473a7aad7c053267f580dd1889c54"
+const cup_noor = "/programs/066473a7ab878869b17cfc4d7b516994"
+
+fn older_cup() -> Rink {
+  Rink {
+    path: "/competitions/066473a7aaa4f898859b57858c122955",
+    caller: older_official("066473a7aa241024b1a09e8f1e88284c", "75529b681b619ab3d79e118c153e04f5"),
+    judges: [
+      older_official("066473a7aa4b20ed1df5251af5d88733", "fa623121c5f8ee06a9490f1696b6cbf0"),
+      older_official("066473a7aa6678cdaaa432f05187a993", "0acac634dc980371eb9ce7e63940ca2b"),
+      older_official("066473a7aa85b80cdf0a360e547b6990", "4fb792f296621b26aba35cdeec8ba260"),
+    ],
+  }
+}
+
+test "an older jump whose code has a plus or a mark scores as before, and can still be called"
+    with scenarios {
+  with_data(before_graded_as, () => {
+    rink = older_cup()
+    expect total(cup_mia) == "26.60"
+    expect rink.set_values("3Lz+3T", values_json(:jump, 10.1, 1.01)).status() == 200
+    expect rink.set_values("3Lz<", values_json(:jump, 4.7, 0.47)).status() == 200
+
+    rink.rename(element_at(cup_mia, 3), "2T")
+    expect total(cup_mia) == "23.20"
+
+    rink.grade(rink.confirm(cup_mia, "3Lz+3T"), [0, 0, 0])
+    expect organizer().get(cup_mia).int_at("elements.4.jumps.size") == 1
+    expect total(cup_mia) == "33.30"
+
+    expect rink.close_review(element_at(cup_noor, 0), "2T").status() == 200
+    expect rink.judges[2].grade(element_at(cup_noor, 1), 0).status() == 200
+    expect total(cup_noor) == "6.15"
+  })
+}
+
+fn element_at(path: Str, at: Int) -> Text {
+  "{path}/elements/{organizer().get(path).text_at("elements.{at}.id")}"
+}

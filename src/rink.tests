@@ -130,6 +130,11 @@ pub fn Rink.close_review(self, element: Str, code: Str) -> Reply {
   @caller.client.post("{element}/review/close", code_json(code))
 }
 
+pub fn Rink.rename(self, element: Str, code: Str) {
+  expect @open_review(element).status() == 200
+  expect @close_review(element, code).status() == 200
+}
+
 pub fn Rink.review_and_strike(self, element: Str) {
   expect @open_review(element).status() == 200
   expect @caller.client.delete(element).status() == 204

@@ -1,0 +1,1 @@
+ыКП5SМЕzЯq=пюжw	+­~Й_ѕЃМ\ҐіЮиEIЎ
