@@ -1,7 +1,8 @@
 // Scenes for jump combinations and variants. Every element is graded 1, 2 and 5.
 import server/scenarios { Reply, kill, start }
 import ./rink {
-  code_json, counting_as, open_rink, organizer, refusal, Rink, total, values_json, with_server,
+  code_json, counting_as, lutz_rink, open_rink, organizer, refusal, Rink, total, values_json,
+  with_server,
 }
 
 with scenarios
@@ -10,13 +11,10 @@ fn variant_of(jump: Str) -> Text { counting_as(jump, values_json(:jump, 4.7, 0.4
 
 // Each step of grade is worth a tenth of the base value.
 fn jump_rink() -> Rink {
-  rink = open_rink()
+  rink = lutz_rink()
   for (code, body) in [
-    ("3Lz", values_json(:jump, 5.9, 0.59, cap: 2)),
     ("3Lz<", variant_of("3Lz")),
     ("3F", values_json(:jump, 5.3, 0.53, cap: 2)),
-    ("3T", values_json(:jump, 4.2, 0.42, cap: 2)),
-    ("2T", values_json(:jump, 1.3, 0.13)),
     ("CCoSp4", values_json(:spin, 3.5, 0.35)),
   ] {
     expect rink.set_values(code, body).status() == 200
@@ -25,14 +23,7 @@ fn jump_rink() -> Rink {
   rink
 }
 
-// Returns the paths of a finished program and of its elements.
-fn skate(rink: Rink, codes: [Str]) -> (Text, List<Text>) {
-  program = rink.add_program()
-  elements = codes.map(code => rink.confirm(program, code))
-  for element in elements { rink.grade(element, [1, 2, 5]) }
-  rink.finish(program)
-  (program, elements)
-}
+fn skate(rink: Rink, codes: [Str]) -> (Text, List<Text>) { rink.skate(codes, [1, 2, 5]) }
 
 // One field of every line, as in "11.28 6.34".
 fn column(program: Str, field: Str) -> Text {

@@ -94,6 +94,16 @@ pub fn rink_with(caller: Person, judges: List<Person>, name: Str = "Nationals") 
   rink
 }
 
+// A competition that also has 3Lz and 3T, with caps of 2, and 2T, with none. Each step of grade is
+// worth a tenth of the base value.
+pub fn lutz_rink() -> Rink {
+  rink = open_rink()
+  expect rink.set_values("3Lz", values_json(:jump, 5.9, 0.59, cap: 2)).status() == 200
+  expect rink.set_values("3T", values_json(:jump, 4.2, 0.42, cap: 2)).status() == 200
+  expect rink.set_values("2T", values_json(:jump, 1.3, 0.13)).status() == 200
+  rink
+}
+
 // The status and the code of a refusal, as in "409 unsealed".
 pub fn refusal(reply: Reply) -> Text { "{reply.status()} {reply.text_at("error")}" }
 
@@ -122,6 +132,15 @@ pub fn Person.grade(self, element: Str, grade: Int) -> Reply {
 // The first judges give these grades, one each.
 pub fn Rink.grade(self, element: Str, grades: [Int]) {
   for seat, grade in grades { expect @judges[seat].grade(element, grade).status() == 200 }
+}
+
+// Returns the paths of a finished program and of its elements, which all get these grades.
+pub fn Rink.skate(self, codes: [Str], grades: [Int]) -> (Text, List<Text>) {
+  program = @add_program()
+  elements = codes.map(code => @confirm(program, code))
+  for element in elements { @grade(element, grades) }
+  @finish(program)
+  (program, elements)
 }
 
 pub fn Rink.open_review(self, element: Str) -> Reply { @caller.client.post("{element}/review", "") }

@@ -1,0 +1,48 @@
+// Scenes for which codes a jump may be given.
+import server/scenarios { stored_rows }
+import ./rink { counting_as, lutz_rink, organizer, refusal, total, values_json, with_server }
+
+with scenarios
+
+test "a combination can't be entered as a jump, so its jumps count toward their caps" {
+  with_server(() => {
+    rink = lutz_rink()
+    whole = values_json(:jump, 10.1, 1.01)
+    before = (organizer().get("{rink.path}/element-types").body, stored_rows())
+    replies = [
+      rink.set_values("3Lz+3T", counting_as("3Lz", whole)),
+      rink.set_values("3Lz+3T", counting_as("4F", whole)),
+      rink.set_values("3Lz+3T", whole),
+      rink.set_values("3F+3Lo", whole),
+      rink.set_values("3Lz+REP", whole),
+      rink.set_values("3Lz+3T+REP", counting_as("3Lz", whole)),
+    ]
+
+    after = (organizer().get("{rink.path}/element-types").body, stored_rows())
+    (mia, _) = rink.skate(["3Lz", "3Lz", "3Lz+3T"], [0, 0, 0])
+    expect total(mia) == "16.00" and after == before
+    for reply in replies {
+      expect refusal(reply) == "400 bad_code"
+      expect reply.text_at("message").contains("Enter each jump by itself")
+    }
+  })
+}
+
+test "a variant may end in +REP or +COMBO, and what isn't a jump may have any code" {
+  with_server(() => {
+    rink = lutz_rink()
+    for (code, body) in [
+      ("3Lz+REP", counting_as("3Lz", values_json(:jump, 4.1, 0.41))),
+      ("3Lz<+COMBO", counting_as("3Lz", values_json(:jump, 4.7, 0.47))),
+      ("StaLi4+RoLi4", values_json(:other, 10.9, 1.09)),
+    ] {
+      expect rink.set_values(code, body).status() == 200
+    }
+
+    (mia, _) = rink.skate(["3Lz", "3Lz+REP", "3Lz<+COMBO", "StaLi4+RoLi4"], [0, 0, 0])
+    expect total(mia) == "20.90"
+    expect organizer().get(mia).json_at("elements.2.is_over_cap") == "true"
+    expect refusal(rink.set_values("StaLi4+RoLi4", values_json(:jump, 10.9, 1.09)))
+      == "400 bad_code"
+  })
+}
