@@ -2,7 +2,7 @@
 // model is written from SPEC.md and NOTES.md, and calls none of the server's code.
 import json
 import server/scenarios { Reply, kill, start }
-import ./rink { add_official, open_rink, organizer, Person, Rink, with_server }
+import ./rink { add_official, open_rink, organizer, Person, refusal, Rink, with_server }
 
 // Values are in hundredths.
 table Move | code: Str | kind: Str | base: Int | cap: Int? | counts_as: Str? {
@@ -80,6 +80,7 @@ type Step =
   | rename(Pick, Called)
   | strike(Pick)
   | correct(Move)
+  | enter_as(Called, Move)
   | replace(Seat)
   | replace_caller
   | finish
@@ -165,6 +166,16 @@ fn Model.correct(self, move: Move) {
   expect @rink.set_values(move.code, move.values_json()).status() == 200
 }
 
+// The organizer tries to give a combination the values of a jump or a variant. The caller then
+// confirms it, and it has to score by its own jumps.
+fn Model.enter_as(edit self, called: Called, move: Move) {
+  if called.moves().size > 1 and move.kind == "jump" {
+    expect refusal(@rink.set_values(called.code(), move.values_json())) == "400 bad_code"
+  }
+
+  @confirm(called, none)
+}
+
 // Returns the substitute, who's someone that left earlier if there is one. They may have had
 // another role or another seat.
 fn Model.replace(edit self, absent: Person) -> Person {
@@ -200,6 +211,7 @@ fn Model.take_step(edit self, step: Step) {
     }
     :rename(pick, called) => @rename(pick % count, called)
     :correct(move) => @correct(move)
+    :enter_as(called, move) => @enter_as(called, move)
     :strike(pick) => {
       edit routine = @routines[@on_ice]
       is_reviewed = routine.skated[pick % count].is_reviewed

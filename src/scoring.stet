@@ -70,6 +70,21 @@ pub Values is Json
 // Only such a jump can have variants.
 pub fn Values.is_plain_jump(self) -> Bool { @kind is :jump and @counts_as is none }
 
+// A code that has values is never split, so a jump with such a code would hide the jumps that it
+// lists from their caps.
+pub fn Values.hides_combination(self, code: Str) -> Bool {
+  spec pieces = code.parts('+')
+  claim result
+    == (@kind is :jump
+      and pieces.size > 1
+      and not (@counts_as is not none
+        and pieces.size == 2
+        and (pieces[1] == "REP" or pieces[1] == "COMBO")))
+
+  ending = code.cut('+').1 else return false
+  @kind is :jump and (@counts_as is none or ending != "REP" and ending != "COMBO")
+}
+
 pub fn mean_of(scale: Scale, grades: [Grade]) -> Points {
   require min_panel <= grades.size <= max_panel
 

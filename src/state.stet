@@ -255,6 +255,15 @@ pub State is saved_state.Stored {
       tx.keeps_rule("a variant counts as a jump that isn't a variant", names_a_jump)
     proved require kept_names_a_jump
 
+    // Older data may have such jumps, which can stay as they are.
+    within_caps = element_types.all_changes(before.element_types, (key, was, now) => {
+      was == now or now is not some(values) or not values.hides_combination(key.1)
+    })
+
+    kept_within_caps =
+      tx.keeps_rule("no jump is entered with a code that escapes a cap", within_caps)
+    proved require kept_within_caps
+
     // Each pass over the programs' changes reads their rows again, so related rules share one.
     called_by_caller = programs.all_changes(before.programs, (_, was, now) => match (was, now) {
       (_, none) => false

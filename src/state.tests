@@ -268,6 +268,24 @@ test "a variant counts as a jump of its competition that isn't a variant" {
     .is_empty()
 }
 
+test "no jump is entered with a combination's code, but an older one stays" {
+  for code in [
+    "3Lz+3T", "3Lz+3T+REP", "3Lz+REP+3T", "3Lz+REP+REP", "3Lz+REPS", "3Lz+rep", "3Lz+", "+",
+  ] {
+    expect allowed_to_set("cup", code, toe.values).is_empty()
+    expect allowed_to_set("cup", code, variant_of("3Lz")).is_empty()
+    expect allowed_to_set("cup", code, spin) == ["organizer"]
+  }
+
+  for code in ["3Lz+REP", "3Lz+COMBO"] {
+    expect allowed_to_set("cup", code, toe.values).is_empty()
+    expect allowed_to_set("cup", code, variant_of("3Lz")) == ["organizer"]
+  }
+
+  expect allowed_to_set("cup", "3T+3T", toe.values).has("organizer")
+  expect allowed_to_set("cup", "3T+3T", lutz.values).is_empty()
+}
+
 test "only its author changes a grade, and only while it's sealed" {
   expect allowed_on_program(program => program.elements[1].ballot.give(read_as("bo"), 2)) == ["bo"]
   expect allowed_on_program(program => program.elements[1].ballot = Ballot(judges)) == ["ann"]
