@@ -35,6 +35,8 @@
 16. A judge's figures are made from their own grades in that competition, and no grade is counted
     twice.
 17. A judge's average is never below the lowest of the grades that it counts, or above the highest.
+18. No jump can be entered that stands in for a combination. Its code has no `+`, unless it's a
+    variant whose only `+` begins the ending `+REP` or `+COMBO`.
 
 ## Other rules
 - There's one organizer, who runs every competition. To an official with no role in a competition,
@@ -84,6 +86,8 @@
 - A code's values can't be set or corrected while it's in use: while an element in that competition
   has it, or a variant of it, alone or in a combination, or has it as a combination. Struck elements
   keep no code in use. Sending unchanged values is always accepted.
+- A jump in older data keeps its values and can be called, whatever its code. They can change only to
+  values that a new element with that code could have.
 - A jump that has variants can't become a variant or another kind, even with no elements.
 - An official may use 100,000 idempotency keys a day, and then gets 429 for a new one.
 - Values have two decimal places. A base value is 0 to 1,000, and a grade's points are within 1,000

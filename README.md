@@ -96,6 +96,9 @@ and that competition's caller and judges.
   values, under the cap of the jump that it names, and has no `cap` itself. Naming anything but
   another of the competition's jumps that isn't a variant gets 400 `bad_variant`. Changing a code
   that's in use gets 409 `in_use`.
+- **Enter each jump by itself.** A jump whose code has a `+` gets 400 `bad_code`, unless it's a variant
+  whose only `+` begins the ending `+REP` or `+COMBO`. That comes before `bad_variant` and `in_use`.
+  Spins and other elements may have any code.
 - A call's `code` may be a combination of two or three jumps, such as `3Lz<+3T`. A part that's empty
   or has no values gets 400 `unknown_code`. Otherwise, a fourth part or one that isn't a jump gets
   400 `bad_combination`. A code that has values of its own is never split.

@@ -210,16 +210,16 @@ test "a variant keeps its jump a jump, and an element that has it keeps both in 
     }
 
     element = rink.confirm(rink.add_program(), "3Lz<+3T")
-    codes = ["3Lz<", "3Lz", "3T", "3Lz<+3T"]
-    other = values_json(:jump, 9, 1)
-    for code in codes { expect refusal(rink.set_values(code, other)) == "409 in_use" }
+    (jump, spin) = (values_json(:jump, 9, 1), values_json(:spin, 9, 1))
+    changes = [("3Lz<", jump), ("3Lz", jump), ("3T", jump), ("3Lz<+3T", spin)]
+    for (code, body) in changes { expect refusal(rink.set_values(code, body)) == "409 in_use" }
     expect rink.set_values("3Lz", lutz).status() == 200
     expect rink.set_values("3Lz<", variant_of("3Lz")).status() == 200
     expect rink.set_values("3Lze", variant_of("3Lz")).status() == 200
 
     rink.grade(element, [1, 2, 5])
     rink.review_and_strike(element)
-    for code in codes { expect rink.set_values(code, other).status() == 200 }
+    for (code, body) in changes { expect rink.set_values(code, body).status() == 200 }
 
     // Once its last variant has gone to another jump, it can be anything.
     expect refusal(rink.set_values("3Lz", variant_of("3F"))) == "409 in_use"

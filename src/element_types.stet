@@ -38,6 +38,11 @@ fn set_values(edit state: State, competition: Str, code: Code, values: Values) {
   claim identical(state.programs, (old state).programs)
   claim if succeeds { state.element_types.row((competition, code)) == values }
 
+  // An older jump's code may no longer be allowed, but its values can still be sent unchanged.
+  key = (Text(competition), Text(code))
+  is_changed = state.element_types.get(key) != values
+  if is_changed { check_code(code, values) }
+
   if values.counts_as is some(jump) {
     if jump == code or state.element_types.get((competition, jump))?.is_plain_jump() != true {
       fail error.bad_request(
@@ -47,9 +52,7 @@ fn set_values(edit state: State, competition: Str, code: Code, values: Values) {
     }
   }
 
-  key = (Text(competition), Text(code))
-  is_used = state.programs.count_by(it => it.code, key) > 0
-  if is_used and state.element_types.get(key) != values {
+  if is_changed and state.programs.count_by(it => it.code, key) > 0 {
     fail error.conflict("An element that has been confirmed uses this code.", code: "in_use")
   }
 
@@ -58,6 +61,15 @@ fn set_values(edit state: State, competition: Str, code: Code, values: Values) {
   }
 
   state.element_types.put(key, values)
+}
+
+fn check_code(code: Code, values: Values) {
+  if values.hides_combination(code) {
+    fail error.bad_request(
+      "Enter each jump by itself. Only a variant, with counts_as, may end in +REP or +COMBO.",
+      code: "bad_code",
+    )
+  }
 }
 
 fn list(

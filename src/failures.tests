@@ -101,7 +101,7 @@ test "a change of values either beats a combination's call, or is refused" {
     program = rink.add_program()
     replies = simulate(only: [], () => tasks.map_index(3, i => match i {
       0 => rink.set_values("3A", values_json(:jump, 8, 0.8, cap: 2))
-      1 => rink.set_values("3A<+3A<", values_json(:jump, 9, 0.9))
+      1 => rink.set_values("3A<+3A<", values_json(:other, 9, 0.9))
       else => rink.caller.client.post("{program}/elements", code_json("3A<+3A<"))
     }))
 

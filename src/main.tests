@@ -5,6 +5,7 @@ import ./rink {
   add_official, counting_as, open_rink, organizer, post_competition, refusal, signed_in,
   values_json, with_server,
 }
+import ./scoring { Kind }
 
 test "only the organizer adds officials, whose tokens outlast a crash" with scenarios {
   with_server(() => {
@@ -85,27 +86,30 @@ test "officials see only the competitions that they're assigned to" with scenari
 test "the organizer supplies values, which the officials can read" with scenarios {
   with_server(() => {
     rink = open_rink()
-    combination = values_json(:jump, 10.1, 0.59, cap: 1)
-    expect rink.set_values("3Lz+3T", combination).text_at("code") == "3Lz+3T"
-    expect rink.caller.client.put("{rink.path}/element-types/3A", combination).status() == 403
-    expect organizer().put("/competitions/none/element-types/3A", combination).status() == 404
+    lutz = values_json(:jump, 11.5, 0.59, cap: 1)
+    expect rink.set_values("4Lz", lutz).text_at("code") == "4Lz"
+    expect rink.caller.client.put("{rink.path}/element-types/3A", lutz).status() == 403
+    expect organizer().put("/competitions/none/element-types/3A", lutz).status() == 404
 
     listed = rink.judges[0].client.get("{rink.path}/element-types")
     expect listed.int_at("items.size") == 4
-    expect listed.json_at("items.2.base_value") == "10.10"
+    expect listed.json_at("items.2.base_value") == "11.50"
     expect listed.json_at("items.2.grade_points.0") == "-2.95"
   })
 }
 
-test "a code may have any printable character but a slash" with scenarios {
+test "a code may have any printable character but a slash, unless it's a jump's" with scenarios {
   with_server(() => {
     rink = open_rink()
-    values = values_json(:jump, 4, 1)
+    kind = each(Kind.all)
+    values = values_json(kind, 4, 1)
     for byte in 33..=126 {
       code = "3{Char(u8(byte))}T"
       reply = rink.set_values(code.percent_encode(), values)
       if code == "3/T" {
         expect reply.status() == 400
+      } else if kind is :jump and code == "3+T" {
+        expect refusal(reply) == "400 bad_code"
       } else {
         expect reply.text_at("code") == code
       }

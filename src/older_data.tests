@@ -84,7 +84,8 @@ test "data from before combinations keeps its scores, and its officials are stil
     grown = organizer().get(mia)
     expect grown.json_at("elements.4.points") == "1.56" and grown.json_at("total") == "32.64"
     expect grown.int_at("elements.0.jumps.size") == 1
-    expect refusal(rink.set_values("3Lz+3T", values_json(:jump, 9, 1))) == "409 in_use"
+    expect refusal(rink.set_values("3Lz+3T", values_json(:jump, 9, 1))) == "400 bad_code"
+    expect refusal(rink.set_values("3Lz+3T", values_json(:other, 9, 1))) == "409 in_use"
   })
 }
 
@@ -129,6 +130,7 @@ test "an older jump whose code has a plus or a mark scores as before, and can st
     expect total(cup_mia) == "26.60"
     expect rink.set_values("3Lz+3T", values_json(:jump, 10.1, 1.01)).status() == 200
     expect rink.set_values("3Lz<", values_json(:jump, 4.7, 0.47)).status() == 200
+    expect refusal(rink.set_values("3Lz+3T", values_json(:jump, 10, 1.01))) == "400 bad_code"
 
     rink.rename(element_at(cup_mia, 3), "2T")
     expect total(cup_mia) == "23.20"
