@@ -46,3 +46,43 @@ test "a variant may end in +REP or +COMBO, and what isn't a jump may have any co
       == "400 bad_code"
   })
 }
+
+test "a jump that's marked < or ! needs counts_as, so it counts toward a cap" {
+  with_server(() => {
+    rink = lutz_rink()
+    short = values_json(:jump, 4.7, 0.47)
+    before = stored_rows()
+    for code in ["3Lz<", "3Lz<<", "3F!"] {
+      for body in [short, values_json(:jump, 4.7, 0.47, cap: 2)] {
+        reply = rink.set_values(code, body)
+        expect reply.status() == 400 and reply.text_at("error") == "bad_code"
+        expect reply.text_at("message").contains("counts_as")
+      }
+    }
+
+    expect stored_rows() == before
+    expect rink.set_values("CSp<", values_json(:spin, 2, 0.2)).status() == 200
+    expect refusal(rink.set_values("3Lz<", counting_as("4F", short))) == "400 bad_variant"
+    expect rink.set_values("3Lz<", counting_as("3Lz", short)).status() == 200
+    (mia, _) = rink.skate(["3Lz", "3Lz", "3Lz<"], [0, 0, 0])
+    expect total(mia) == "11.80"
+    expect refusal(rink.set_values("3Lz<", short)) == "400 bad_code"
+  })
+}
+
+test "another mark can be entered without counts_as, and mended by renaming its elements" {
+  with_server(() => {
+    rink = lutz_rink()
+    slip = values_json(:jump, 5.9, 0.59)
+    expect rink.set_values("3Lzq", slip).status() == 200
+    (mia, elements) = rink.skate(["3Lz", "3Lz", "3Lzq"], [0, 0, 0])
+    expect total(mia) == "17.70"
+    expect refusal(rink.set_values("3Lzq", counting_as("3Lz", slip))) == "409 in_use"
+
+    rink.rename(elements[2], "2T")
+    expect total(mia) == "13.10"
+    expect rink.set_values("3Lzq", counting_as("3Lz", slip)).status() == 200
+    rink.rename(elements[2], "3Lzq")
+    expect total(mia) == "11.80"
+  })
+}
