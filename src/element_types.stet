@@ -38,6 +38,16 @@ fn set_values(edit state: State, competition: Str, code: Code, values: Values) {
   claim identical(state.programs, (old state).programs)
   claim if succeeds { state.element_types.row((competition, code)) == values }
 
+  // A jump that's entered with a mark counts toward the cap of another, which isn't a variant.
+  spec is_entered = succeeds and (old state).element_types.row((competition, code)) != values
+  claim if is_entered and values.kind is :jump and code.bytes.any(byte => byte is '<' | '!') {
+    values.counts_as is some(jump)
+      and jump != code
+      and state.element_types.row((competition, jump)) is some(named)
+      and named.kind is :jump
+      and named.counts_as is none
+  }
+
   // An older jump's code may no longer be allowed, but its values can still be sent unchanged.
   key = (Text(competition), Text(code))
   is_changed = state.element_types.get(key) != values

@@ -166,10 +166,12 @@ fn Model.correct(self, move: Move) {
   expect @rink.set_values(move.code, move.values_json()).status() == 200
 }
 
-// The organizer tries to give a combination the values of a jump or a variant. The caller then
-// confirms it, and it has to score by its own jumps.
+// The organizer tries to give a combination any jump's values, or a variant those of a jump with no
+// `counts_as`. The caller then confirms it, and it has to count toward the right caps.
 fn Model.enter_as(edit self, called: Called, move: Move) {
-  if called.moves().size > 1 and move.kind == "jump" {
+  moves = called.moves()
+  is_slip = moves.size > 1 or moves[0].counts_as is not none and move.counts_as is none
+  if is_slip and move.kind == "jump" {
     expect refusal(@rink.set_values(called.code(), move.values_json())) == "400 bad_code"
   }
 
@@ -501,6 +503,10 @@ test "it agrees as reviews move the caps through combinations and variants" with
     :strike(1),
     :correct(:triple),
     :correct(:short),
+
+    // Neither variant can be made a jump of its own, whether or not it's in use.
+    :enter_as(:alone(:short), :triple),
+    :enter_as(:alone(:repeated), :single),
   ]
 
   compare(4, steps)

@@ -85,6 +85,12 @@ pub fn Values.hides_combination(self, code: Str) -> Bool {
   @kind is :jump and (@counts_as is none or ending != "REP" and ending != "COMBO")
 }
 
+// Such a jump is a form of another, but wouldn't count toward its cap. Marks such as `q` and `e`
+// can't be told from other letters.
+pub fn Values.hides_variant(self, code: Str) -> Bool {
+  @is_plain_jump() and (code.has('<') or code.has('!'))
+}
+
 pub fn mean_of(scale: Scale, grades: [Grade]) -> Points {
   require min_panel <= grades.size <= max_panel
 

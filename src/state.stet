@@ -257,7 +257,9 @@ pub State is saved_state.Stored {
 
     // Older data may have such jumps, which can stay as they are.
     within_caps = element_types.all_changes(before.element_types, (key, was, now) => {
-      was == now or now is not some(values) or not values.hides_combination(key.1)
+      was == now
+        or now is not some(values)
+        or not values.hides_combination(key.1) and not values.hides_variant(key.1)
     })
 
     kept_within_caps =

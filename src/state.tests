@@ -286,6 +286,16 @@ test "no jump is entered with a combination's code, but an older one stays" {
   expect allowed_to_set("cup", "3T+3T", lutz.values).is_empty()
 }
 
+test "no jump is entered with a mark, unless it's a variant" {
+  for code in ["3F<", "3F<<", "3F!", "!3F", "3F!<q"] {
+    expect allowed_to_set("cup", code, toe.values).is_empty()
+    expect allowed_to_set("cup", code, variant_of("3Lz")) == ["organizer"]
+    expect allowed_to_set("cup", code, spin) == ["organizer"]
+  }
+
+  expect allowed_to_set("cup", "3Lz<", toe.values).is_empty()
+}
+
 test "only its author changes a grade, and only while it's sealed" {
   expect allowed_on_program(program => program.elements[1].ballot.give(read_as("bo"), 2)) == ["bo"]
   expect allowed_on_program(program => program.elements[1].ballot = Ballot(judges)) == ["ann"]
