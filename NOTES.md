@@ -37,6 +37,7 @@
 17. A judge's average is never below the lowest of the grades that it counts, or above the highest.
 18. No jump can be entered that stands in for a combination. Its code has no `+`, unless it's a
     variant whose only `+` begins the ending `+REP` or `+COMBO`.
+19. No jump can be entered whose code has `<` or `!`, unless it counts toward another jump's cap.
 
 ## Other rules
 - There's one organizer, who runs every competition. To an official with no role in a competition,

@@ -25,9 +25,10 @@ pending token, which can do nothing but `POST /me/token/confirm`. The old token 
   official has to renew before they next call or grade. Its calls and grades stand, and read as
   before. So until a judge renews, their token still shows their sealed grades. An older build can't
   open the data once anyone has begun to renew.
-- **Data from before combinations scores as it did.** A code that had values, even one such as
-  `3Lz+3T` or `3Lz<`, stays one jump with a cap of its own, and can't become a variant while it's in
-  use. Back up before upgrading, since an older build can't open the data afterward.
+- **A jump in older data can still escape the caps.** One such as `3Lz+3T`, or `3Lz<` with no
+  `counts_as`, keeps its values, can be called, and scores as it did, as one jump under any cap of its
+  own. Its values can be sent again unchanged.
+- **Back up before upgrading** from a build without combinations, which can't open the data afterward.
 
 This scores one triple Axel:
 
@@ -97,8 +98,14 @@ and that competition's caller and judges.
   another of the competition's jumps that isn't a variant gets 400 `bad_variant`. Changing a code
   that's in use gets 409 `in_use`.
 - **Enter each jump by itself.** A jump whose code has a `+` gets 400 `bad_code`, unless it's a variant
-  whose only `+` begins the ending `+REP` or `+COMBO`. That comes before `bad_variant` and `in_use`.
-  Spins and other elements may have any code.
+  whose only `+` begins the ending `+REP` or `+COMBO`. So does a jump whose code has `<` or `!`, and that
+  has no `counts_as`. That comes before `bad_variant` and `in_use`. Spins and other elements may have
+  any code.
+- **Marks such as `q` and `e` can't be told from other letters.** So `3Lzq` is accepted without
+  `counts_as`, and then escapes the cap on `3Lz`.
+- **To mend a slip in values that are in use,** the caller renames each element that uses them, by a
+  review. The organizer then corrects the values, and the caller renames those elements back. Totals
+  follow the temporary codes meanwhile.
 - A call's `code` may be a combination of two or three jumps, such as `3Lz<+3T`. A part that's empty
   or has no values gets 400 `unknown_code`. Otherwise, a fourth part or one that isn't a jump gets
   400 `bad_combination`. A code that has values of its own is never split.

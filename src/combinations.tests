@@ -211,7 +211,7 @@ test "a variant keeps its jump a jump, and an element that has it keeps both in 
 
     element = rink.confirm(rink.add_program(), "3Lz<+3T")
     (jump, spin) = (values_json(:jump, 9, 1), values_json(:spin, 9, 1))
-    changes = [("3Lz<", jump), ("3Lz", jump), ("3T", jump), ("3Lz<+3T", spin)]
+    changes = [("3Lz<", variant_of("3F")), ("3Lz", jump), ("3T", jump), ("3Lz<+3T", spin)]
     for (code, body) in changes { expect refusal(rink.set_values(code, body)) == "409 in_use" }
     expect rink.set_values("3Lz", lutz).status() == 200
     expect rink.set_values("3Lz<", variant_of("3Lz")).status() == 200

@@ -80,6 +80,13 @@ fn check_code(code: Code, values: Values) {
       code: "bad_code",
     )
   }
+
+  if values.hides_variant(code) {
+    fail error.bad_request(
+      "A jump that's marked < or ! needs counts_as, to name the jump whose cap it counts toward.",
+      code: "bad_code",
+    )
+  }
 }
 
 fn list(

@@ -108,7 +108,7 @@ test "a code may have any printable character but a slash, unless it's a jump's"
       reply = rink.set_values(code.percent_encode(), values)
       if code == "3/T" {
         expect reply.status() == 400
-      } else if kind is :jump and code == "3+T" {
+      } else if kind is :jump and code is "3+T" | "3<T" | "3!T" {
         expect refusal(reply) == "400 bad_code"
       } else {
         expect reply.text_at("code") == code

@@ -3,7 +3,8 @@
 // swapped his token. The zeros that padded the journal's end are cut off.
 import server/scenarios { kill, start }
 import ./rink {
-  code_json, organizer, Person, refusal, Rink, signed_in, total, values_json, with_data,
+  code_json, counting_as, organizer, Person, refusal, Rink, signed_in, total, values_json,
+  with_data,
 }
 
 const store_files: [(Str, [u8])] = embed "../test/older_data/"
@@ -131,6 +132,7 @@ test "an older jump whose code has a plus or a mark scores as before, and can st
     expect rink.set_values("3Lz+3T", values_json(:jump, 10.1, 1.01)).status() == 200
     expect rink.set_values("3Lz<", values_json(:jump, 4.7, 0.47)).status() == 200
     expect refusal(rink.set_values("3Lz+3T", values_json(:jump, 10, 1.01))) == "400 bad_code"
+    expect refusal(rink.set_values("3Lz<", values_json(:jump, 4, 0.47))) == "400 bad_code"
 
     rink.rename(element_at(cup_mia, 3), "2T")
     expect total(cup_mia) == "23.20"
@@ -142,6 +144,19 @@ test "an older jump whose code has a plus or a mark scores as before, and can st
     expect rink.close_review(element_at(cup_noor, 0), "2T").status() == 200
     expect rink.judges[2].grade(element_at(cup_noor, 1), 0).status() == 200
     expect total(cup_noor) == "6.15"
+  })
+}
+
+test "an older marked jump can be made a variant once its elements are renamed" with scenarios {
+  with_data(before_graded_as, () => {
+    (rink, short) = (older_cup(), element_at(cup_mia, 3))
+    variant = counting_as("3Lz", values_json(:jump, 4.7, 0.47))
+    expect refusal(rink.set_values("3Lz<", variant)) == "409 in_use"
+
+    rink.rename(short, "2T")
+    expect rink.set_values("3Lz<", variant).status() == 200
+    rink.rename(short, "3Lz<")
+    expect total(cup_mia) == "21.90"
   })
 }
 
