@@ -80,7 +80,7 @@ test "another mark can be entered without counts_as, and mended by renaming its 
     expect refusal(rink.set_values("3Lzq", counting_as("3Lz", slip))) == "409 in_use"
 
     rink.rename(elements[2], "2T")
-    expect total(mia) == "13.10"
+    expect total(mia) == "13.10" and organizer().get(mia).text_at("elements.2.graded_as") == "3Lzq"
     expect rink.set_values("3Lzq", counting_as("3Lz", slip)).status() == 200
     rink.rename(elements[2], "3Lzq")
     expect total(mia) == "11.80"

@@ -147,6 +147,28 @@ test "an older jump whose code has a plus or a mark scores as before, and can st
   })
 }
 
+test "an element that's unsealed in older data is graded as the code that it has now"
+    with scenarios {
+  with_data(before_graded_as, () => {
+    rink = older_cup()
+    expect graded_as(cup_mia) == [`"3Lz"`, `"3Lz"`, `"3Lz+3T"`, `"3Lz<"`]
+    expect graded_as(cup_noor) == [`"2T"`, "null"]
+
+    rink.rename(element_at(cup_mia, 3), "2T")
+    expect rink.close_review(element_at(cup_noor, 0), "3Lz").status() == 200
+    expect rink.judges[2].grade(element_at(cup_noor, 1), 0).status() == 200
+    kill()
+    start([])
+    expect graded_as(cup_mia) == [`"3Lz"`, `"3Lz"`, `"3Lz+3T"`, `"3Lz<"`]
+    expect graded_as(cup_noor) == [`"2T"`, `"3T"`]
+  })
+}
+
+fn graded_as(path: Str) -> List<Text> {
+  sheet = organizer().get(path)
+  List.filled_by(sheet.int_at("elements.size"), at => sheet.json_at("elements.{at}.graded_as"))
+}
+
 test "an older marked jump can be made a variant once its elements are renamed" with scenarios {
   with_data(before_graded_as, () => {
     (rink, short) = (older_cup(), element_at(cup_mia, 3))

@@ -1,7 +1,8 @@
 import server/scenarios { kill, start }
 import server/two_worlds
 import ./rink {
-  add_official, code_json, open_rink, organizer, refusal, total, values_json, with_server,
+  add_official, code_json, lutz_rink, open_rink, organizer, refusal, total, values_json,
+  with_server,
 }
 
 with scenarios
@@ -166,6 +167,47 @@ test "renaming an early jump changes whether a later one scores" {
     expect rink.open_review(first).status() == 200
     expect rink.close_review(first, "3A").status() == 200
     expect total(program) == "8.80"
+  })
+}
+
+test "a line keeps the code that it was graded as, however often it's renamed" {
+  with_server(() => {
+    rink = lutz_rink()
+    (mia, elements) = rink.skate(["3Lz"], [5, 5, 5])
+    for (code, expected_total) in [("3Lz", "8.85"), ("2T", "1.95"), ("3T", "6.30")] {
+      if code != "3Lz" { rink.rename(elements[0], code) }
+      expect total(mia) == expected_total
+      for reader in rink.readers() {
+        expect reader.get(mia).text_at("elements.0.graded_as") == "3Lz"
+      }
+    }
+
+    kill()
+    start([])
+    expect organizer().get(mia).text_at("elements.0.graded_as") == "3Lz"
+
+    // It keeps no code in use, and counts toward no cap.
+    expect rink.set_values("3Lz", values_json(:jump, 6, 0.6, cap: 1)).status() == 200
+    rink.grade(rink.confirm(mia, "3Lz"), [0, 0, 0])
+    expect total(mia) == "12.30"
+  })
+}
+
+test "a line is graded as nothing while it's sealed, and then as the code that it has at the time" {
+  with_server(() => {
+    rink = lutz_rink()
+    (noor, elements) = rink.skate(["3T"], [0, 0])
+    expect organizer().get(noor).json_at("elements.0.graded_as") == "null"
+    rink.rename(elements[0], "3Lz+3T")
+    expect rink.open_review(elements[0]).status() == 200
+    for reader in rink.readers() {
+      expect reader.get(noor).json_at("elements.0.graded_as") == "null"
+    }
+
+    expect rink.judges[2].grade(elements[0], 0).text_at("graded_as") == "3Lz+3T"
+    closed = rink.close_review(elements[0], "2T")
+    expect closed.text_at("code") == "2T" and closed.text_at("graded_as") == "3Lz+3T"
+    expect total(noor) == "1.30"
   })
 }
 

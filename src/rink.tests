@@ -159,6 +159,11 @@ pub fn Rink.review_and_strike(self, element: Str) {
   expect @caller.client.delete(element).status() == 204
 }
 
+// Everyone who may read the competition.
+pub fn Rink.readers(self) -> List<TestClient> {
+  [organizer(), @caller.client] + @judges.map(judge => judge.client)
+}
+
 // The total as JSON, which is "null" while it's held.
 pub fn total(program: Str) -> Text { organizer().get(program).json_at("total") }
 
