@@ -91,7 +91,13 @@ type Step =
 type Steps = List<Step> where it.size <= 20
 
 // `marks` are by judge.
-data Skated { id: Text, called: Called, marks: Map<Text, Int> = Map(), is_reviewed: Bool = false }
+data Skated {
+  id: Text,
+  called: Called,
+  marks: Map<Text, Int> = Map(),
+  is_reviewed: Bool = false,
+  graded_as: Text? = none,
+}
 
 data Routine {
   path: Text,
@@ -141,6 +147,10 @@ fn Model.grade(edit self, at: Int, seat: Int, mark: Int) {
   if not is_allowed { return }
 
   element.marks[judge.id] = mark
+  if element.marks.size == @rink.judges.size and element.graded_as is none {
+    element.graded_as = element.called.code()
+  }
+
   @check_line(reply, "", @routines[@on_ice], at, judge.id)
 }
 
@@ -304,6 +314,7 @@ fn Model.check_line(self, reply: Reply, line: Str, routine: Routine, at: Int, re
   expect reply.text_at("{line}id") == element.id
   expect reply.int_at("{line}position") == at + 1
   expect reply.text_at("{line}code") == element.called.code()
+  expect json.decode<Text?>(reply.json_at("{line}graded_as")) == element.graded_as
   expect hundredths(reply, "{line}base_value") == routine.valued(at).sum(move => move.base)
   expect reply.json_at("{line}is_under_review") == "{element.is_reviewed}"
   expect reply.json_at("{line}is_over_cap") == "{routine.is_over_cap(at)}"

@@ -9,6 +9,13 @@ import ./scoring { Code, Grade }
 
 pub data Element { id: Text, call: Call, ballot: Ballot, is_under_review: Bool = false }
 
+// The code that it had when its grades were unsealed.
+pub fn Element.graded_as(self) -> Code? {
+  claim (result is none) == @ballot.is_sealed()
+
+  if @ballot.is_sealed() { none } else { @call.code }
+}
+
 fn Element.check_under_review(self) {
   if not @is_under_review {
     fail error.conflict("That element isn't under review.", code: "not_under_review")
@@ -21,6 +28,7 @@ pub fn Element.close_review(edit self, take call: Call) {
   claim if succeeds { @call == old call and not @is_under_review }
   claim if fails { self == old self }
   claim @id == old @id and @ballot == old @ballot
+  claim @graded_as() == (old self).graded_as()
 
   @check_under_review()
   @call = call

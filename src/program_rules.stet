@@ -88,6 +88,19 @@ pub fn Program.unseals_in_full(self, earlier: Program) -> Bool {
   })
 }
 
+// Whether each element is graded as it was in `earlier`, or as its code if it has just been
+// unsealed.
+pub fn Program.keeps_graded_as(self, earlier: Program) -> Bool {
+  @elements.all(element => {
+    element.is_graded_as(earlier.elements.first_where(was => was.id == element.id)?.graded_as())
+  })
+}
+
+fn Element.is_graded_as(self, earlier: Code?) -> Bool {
+  if earlier is not none { return @graded_as() == earlier }
+  @ballot.is_sealed() or @graded_as() == @call.code
+}
+
 // Whether every element that's still being graded has just these judges.
 pub fn Program.is_graded_by(self, judges: [Text]) -> Bool {
   @elements.all(element => not element.ballot.is_sealed() or element.ballot.judges() == judges)
@@ -101,10 +114,11 @@ pub spec fn Program.keeps_order_and_grades(self, earlier: Program) -> Bool {
     and @keeps_order(earlier)
     and @unseals_in_full(earlier)
     and @keeps_unsealed(earlier)
+    and @keeps_graded_as(earlier)
     and every user_id: Text { @grades_may_follow(earlier, user_id) }
 }
 
-// If a change is to one element alone, the rules about order and grades come down to its ballot.
+// If a change is to one element alone, the rules about order and grades come down to that element.
 pub proof fn Program.edits_one(self, earlier: Program, at: Size, user_id: Str) {
   require at < earlier.elements.size and at < @elements.size
   require @elements == earlier.elements.with_item_at(at, @elements[at])
@@ -118,4 +132,5 @@ pub proof fn Program.edits_one(self, earlier: Program, at: Size, user_id: Str) {
   }
 
   claim if is_followed and now.ballot.judges() == was.ballot.judges() { @unseals_in_full(earlier) }
+  claim if is_followed and now.is_graded_as(was.graded_as()) { @keeps_graded_as(earlier) }
 }

@@ -307,11 +307,13 @@ pub State is saved_state.Stored {
     )
 
     grades_kept = after.all_edits(before, (earlier, program) => {
-      program.grades_may_follow(earlier, tx.user_id) and program.keeps_unsealed(earlier)
+      program.grades_may_follow(earlier, tx.user_id)
+        and program.keeps_unsealed(earlier)
+        and program.keeps_graded_as(earlier)
     })
 
     tx.guard_rule(
-      "only its author changes a sealed grade, and an unsealed one stays for good",
+      "only its author changes a sealed grade, and an unsealed one stays for good, with its code",
       grades_kept,
     )
 
