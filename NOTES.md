@@ -38,6 +38,8 @@
 18. No jump can be entered that stands in for a combination. Its code has no `+`, unless it's a
     variant whose only `+` begins the ending `+REP` or `+COMBO`.
 19. No jump can be entered whose code has `<` or `!`, unless it counts toward another jump's cap.
+20. An element's `graded_as` is the code that it had when its grades were unsealed, and never changes.
+21. Older data opens with every total as before.
 
 ## Other rules
 - There's one organizer, who runs every competition. To an official with no role in a competition,

@@ -28,7 +28,7 @@ pending token, which can do nothing but `POST /me/token/confirm`. The old token 
 - **A jump in older data can still escape the caps.** One such as `3Lz+3T`, or `3Lz<` with no
   `counts_as`, keeps its values, can be called, and scores as it did, as one jump under any cap of its
   own. Its values can be sent again unchanged.
-- **Back up before upgrading** from a build without combinations, which can't open the data afterward.
+- **Back up before upgrading,** since an older build may refuse the data afterward.
 
 This scores one triple Axel:
 
@@ -105,7 +105,8 @@ and that competition's caller and judges.
   `counts_as`, and then escapes the cap on `3Lz`.
 - **To mend a slip in values that are in use,** the caller renames each element that uses them, by a
   review. The organizer then corrects the values, and the caller renames those elements back. Totals
-  follow the temporary codes meanwhile.
+  follow the temporary codes meanwhile, and an element that's unsealed then is `graded_as` its
+  temporary code.
 - A call's `code` may be a combination of two or three jumps, such as `3Lz<+3T`. A part that's empty
   or has no values gets 400 `unknown_code`. Otherwise, a fourth part or one that isn't a jump gets
   400 `bad_combination`. A code that has values of its own is never split.
@@ -115,6 +116,10 @@ and that competition's caller and judges.
 - A held `total` is null, and `held_by` says why: `unfinished`, `under_review` or `missing_grades`.
 - While an element is sealed, its `grades`, `mean` and `points` are null. `waiting_for` names the
   judges who haven't graded, and a judge sees their `own_grade`.
+- A line's `graded_as` is the code that the element had when its grades were unsealed, and is null until
+  then. A review may still rename it, and so change the total, but `graded_as` stays. It affects no
+  score or cap, and keeps no code in use. An element that's unsealed in older data takes the code that
+  it had at the upgrade. `struck` has no `graded_as`, and shows only an element's last code.
 - A sheet's `struck` lists the elements that were struck after unsealing, in the order struck, each
   with its `id`, `code` and `grades`. They earn nothing, count toward no cap and hold no total, and
   their routes answer 404. They do count toward a program's 50 elements. An element that's struck

@@ -26,6 +26,27 @@ test "no grade is lost when the judges grade during a rename" {
   })
 }
 
+test "a last grade that races a rename is graded as the code that its judge was shown" {
+  with_server(() => {
+    rink = open_rink()
+    program = rink.add_program()
+    jump = rink.confirm(program, "3A")
+    rink.grade(jump, [0, 4])
+    expect rink.open_review(jump).status() == 200
+
+    replies = simulate(only: [], () => tasks.map_index(2, i => {
+      if i == 0 { rink.judges[2].grade(jump, 1) } else { rink.close_review(jump, "2A") }
+    }))
+
+    shown = replies[0].json_at("code")
+    expect replies[0].json_at("graded_as") == shown
+    expect replies[1].json_at("graded_as") == if shown == `"3A"` { shown } else { "null" }
+    sheet = organizer().get(program)
+    expect sheet.json_at("elements.0.graded_as") == shown
+      and sheet.text_at("elements.0.code") == "2A"
+  })
+}
+
 test "a judge's last grade either beats their replacement or doesn't count" {
   with_server(() => {
     (rink, substitute) = (open_rink(), add_official("sue"))

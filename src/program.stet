@@ -7,13 +7,21 @@ import ./call { Call }
 import ./panel { Panel, substituted }
 import ./scoring { Code, Grade }
 
-pub data Element { id: Text, call: Call, ballot: Ballot, is_under_review: Bool = false }
+// `kept_code` is what it was graded as, once a review has ended since its grades were unsealed.
+// Until then, and in older data, that's still its call's code.
+pub data Element {
+  id: Text,
+  call: Call,
+  ballot: Ballot,
+  is_under_review: Bool = false,
+  kept_code: Code? = none,
+} where kept_code is none or not ballot.is_sealed()
 
 // The code that it had when its grades were unsealed.
 pub fn Element.graded_as(self) -> Code? {
   claim (result is none) == @ballot.is_sealed()
 
-  if @ballot.is_sealed() { none } else { @call.code }
+  if @ballot.is_sealed() { none } else { @kept_code else @call.code }
 }
 
 fn Element.check_under_review(self) {
@@ -31,6 +39,7 @@ pub fn Element.close_review(edit self, take call: Call) {
   claim @graded_as() == (old self).graded_as()
 
   @check_under_review()
+  @kept_code = @graded_as()
   @call = call
   @is_under_review = false
 }
@@ -148,8 +157,8 @@ pub spec fn Program.is_handed_over(self, earlier: Program, absent: Str, substitu
   self == Program { ..earlier, elements: @elements }
     and @elements.size == earlier.elements.size
     and every at, element in @elements {
-      element == Element { ..earlier.elements[at], ballot: element.ballot }
-        and element.ballot.is_handed_over(earlier.elements[at].ballot, absent, substitute)
+      element.ballot.is_handed_over(earlier.elements[at].ballot, absent, substitute)
+        and element == Element { ..earlier.elements[at], ballot: element.ballot }
     }
 }
 

@@ -16,8 +16,8 @@ spec fn differ_in_secret(one: Program, other: Program, reader_id: Str) -> Bool {
   one == Program { ..other, elements: one.elements }
     and one.elements.size == other.elements.size
     and every at, element in one.elements {
-      element == Element { ..other.elements[at], ballot: element.ballot }
-        and element.ballot.differs_in_secret(other.elements[at].ballot, reader_id)
+      element.ballot.differs_in_secret(other.elements[at].ballot, reader_id)
+        and element == Element { ..other.elements[at], ballot: element.ballot }
     }
 }
 

@@ -5,7 +5,7 @@ import server/private_rows { Reader }
 import ./ballot { Mark }
 import ./program { Element, Program, Struck }
 import ./results { Hold, holds_on, is_part_over_cap, score_of, total_of, worth_of }
-import ./scoring { Grade, Points }
+import ./scoring { Code, Grade, Points }
 
 pub type Jump {
   pub readonly code: Text,
@@ -15,11 +15,13 @@ pub type Jump {
 
 pub Jump is Json
 
-// `grades`, `mean` and `points` are none while the grades are sealed. `own_grade` is the reader's.
+// `graded_as`, `grades`, `mean` and `points` are none while the grades are sealed. `own_grade` is
+// the reader's.
 pub type Line {
   pub readonly id: Text,
   pub readonly position: Int,
   pub readonly code: Text,
+  pub readonly graded_as: Code?,
   pub readonly base_value: Points,
   pub readonly is_under_review: Bool,
   pub readonly is_over_cap: Bool,
@@ -69,7 +71,7 @@ pub fn line_of(program: Program, at: Size, reader: Reader) -> Line {
 
   spec shown = program.elements[at]
   claim result.id == shown.id and result.position == at + 1
-  claim result.code == shown.call.code
+  claim result.code == shown.call.code and result.graded_as == shown.graded_as()
   claim result.base_value == worth_of(program.elements, at).base_value
   claim result.is_under_review == shown.is_under_review
   claim result.is_over_cap == worth_of(program.elements, at).is_over_cap
@@ -92,6 +94,7 @@ pub fn line_of(program: Program, at: Size, reader: Reader) -> Line {
     id: element.id,
     position: at + 1,
     code: element.call.code,
+    graded_as: element.graded_as(),
     base_value: worth.base_value,
     is_under_review: element.is_under_review,
     is_over_cap: worth.is_over_cap,
@@ -155,6 +158,19 @@ pub proof fn shown_grades_stay(
   }
 
   claim every struck in was.struck { now.shows(struck.id, struck.grades) }
+}
+
+// Once a line has shown what it was graded as, it shows the same after any such change.
+pub proof fn graded_as_stays(id: Str, earlier: Program, later: Program, reader: Reader) {
+  require earlier.has_distinct_ids() and later.keeps_graded_as(earlier)
+
+  claim every was in sheet_of(id, earlier, reader).elements {
+    every now in sheet_of(id, later, reader).elements {
+      if now.id == was.id and was.grades is not none {
+        was.graded_as is not none and now.graded_as == was.graded_as
+      }
+    }
+  }
 }
 
 // A program's row in a list.

@@ -305,6 +305,30 @@ test "only its author changes a grade, and only while it's sealed" {
   ).is_empty()
 }
 
+test "an element is graded as the code that it has when it's unsealed, for good" {
+  var before = starting_state()
+  expect before.programs.update("mia", program => {
+    program.elements[0].is_under_review = true
+    program.elements[1].ballot.give(read_as("cy"), 1)
+  })
+
+  expect allowed_to_edit(before, 0, element => element.close_review(single("USp"))) == ["tc"]
+  expect allowed_to_edit(before, 0, element => element.call = single("USp")).is_empty()
+  expect allowed_to_edit(before, 0, element => element.kept_code = "USp").is_empty()
+
+  expect allowed_to_edit(before, 1, element => element.ballot.give(read_as("bo"), 1)) == ["bo"]
+  expect allowed_to_edit(before, 1, element => {
+    element.ballot.give(read_as("bo"), 1)
+    element.kept_code = "USp"
+  }).is_empty()
+}
+
+fn allowed_to_edit(before: State, at: Size, make_edit: fn(edit Element)) -> List<Text> {
+  allowed_from(before, state => {
+    expect state.programs.update("mia", program => make_edit(edit program.elements[at]))
+  })
+}
+
 test "an unsealed element leaves a true record when it's struck, which never changes" {
   grades = judges.map(judge => Mark { judge, grade: 1 })
   (record, older) =
