@@ -25,7 +25,7 @@
    order skated, and has the organizer's values for its code, or for each jump that it combines.
 9. A token that has been replaced, canceled or revoked reads and changes nothing from then on, even
    in a request that had already begun.
-10. No grade or call is accepted from a token that the organizer was handed.
+10. No grade or call is accepted from an official's first token.
 11. Whichever reply of a renewal is lost, the official can still complete it unaided.
 12. A grade that has been unsealed stays on its program's sheet, unchanged, for good.
 13. A jump beyond its cap adds nothing to a skater's total, by its base value or by its points for
@@ -48,9 +48,13 @@
   before the element is looked for. Any other write is refused as it is with a renewed token.
 - A retry of a write that an older server accepted gets its first reply, if it has the same
   idempotency key and comes within a day. That's so even with a first token, and it changes nothing.
+- Whoever has an official's token is that official, in all of these rules. The organizer can renew a
+  first token and hand over the new one, and the official can't tell that the organizer's copy reads
+  their sealed grades and acts for them. So every official should renew whichever token they're
+  handed, even one that already works.
 - A pending token doesn't expire. Revoking leaves `is_renewed` as it was.
-- The organizer can't issue a second token. An official who loses their current one is added anew
-  and substituted, which withdraws their sealed grades.
+- The organizer has no route that issues a second token. An official who loses their current one is
+  added anew and substituted, which withdraws their sealed grades.
 - A panel has 3 to 15 judges, and its size doesn't change. The caller can't also be a judge.
 - A judge may change their grade until the panel's last one is in. Then every grade is shown, with its
   judge, to the organizer and the competition's officials.

@@ -19,8 +19,12 @@ that's sent with it gets 403 `token_not_renewed`. `GET /officials` shows each on
 Renewing has two steps, and either can be repeated if its reply is lost. `POST /me/token` returns a
 pending token, which can do nothing but `POST /me/token/confirm`. The old token works until then.
 
-- **One limit remains.** An organizer could renew a first token themselves, and then act as that
-  official, who would find their first token refused.
+- **Every official should renew whichever token they're handed, even one that already works.** The
+  organizer can renew a first token themselves, and hand over the renewed one. It works as usual, and
+  `is_renewed` is true, so the official can't tell. The organizer's copy then reads their sealed grades,
+  and can call or grade as them. Once the official has renewed, that copy stops working, and so does
+  any pending token that the organizer asked for. What was done with it stands. An official who can't
+  complete a renewal should take it that someone else has their token.
 - **Older data doesn't say who has renewed,** so all of its tokens count as first tokens, and every
   official has to renew before they next call or grade. Its calls and grades stand, and read as
   before. So until a judge renews, their token still shows their sealed grades. An older build can't
@@ -210,7 +214,7 @@ and that competition's caller and judges.
 - They take Stet's store and HTTP library on trust, and say nothing of timing or of a call that
   panics.
 - To them, whoever signs in as a judge is that judge, even an organizer who has kept the judge's first
-  token. It's only tested that a token stops working once it's replaced or revoked.
+  token, or renewed it. It's only tested that a token stops working once it's replaced or revoked.
 - They show that routes pass the rules in src/state.stet. That those rules refuse a bad change is
   tested, by making such changes.
 - The caps see a combination's jumps only if its code has no values of its own. If the organizer

@@ -228,6 +228,30 @@ test "a token that's canceled or revoked while it's being confirmed doesn't beco
   })
 }
 
+test "an official who renews a token that already works locks out the organizer's copies" {
+  with_server(() => {
+    rink = open_rink()
+    program = rink.add_program()
+    jump = rink.confirm(program, "3A")
+
+    // The organizer renews Zoe's token, asks for another, and hands her the one that works.
+    handed = invite("Zoe").renew()
+    expect rink.replace(rink.judges[2], handed).status() == 200
+    spare = handed.ask_for_token()
+
+    // Nothing tells her so, and until she renews, the organizer's copy reads her grades.
+    if each(true, false) {
+      expect handed.grade(jump, 1).status() == 200
+      expect handed.client.get(program).int_at("elements.0.own_grade") == 1
+    }
+
+    zoe = handed.renew()
+    expect handed.client.get(program).status() == 401 and spare.confirm_token().status() == 401
+    expect zoe.grade(jump, -4).int_at("own_grade") == -4
+    expect zoe.client.get(program).int_at("elements.0.own_grade") == -4
+  })
+}
+
 test "a write that began with a first token isn't shown the reply to a grade given after renewing" {
   with_server(() => {
     ann = invite("Ann")
