@@ -1,5 +1,9 @@
+import json
 import server/scenarios
-import ./rink { add_official, code_json, open_rink, organizer, Person, refusal, total, with_server }
+import ./rink {
+  add_official, code_json, open_rink, organizer, Person, post_competition, refusal, rink_with,
+  total, with_server,
+}
 
 with scenarios
 
@@ -77,5 +81,51 @@ test "nobody gets two roles by a replacement" {
 
     expect organizer().delete("/officials/{spare.id}/token").status() == 204
     expect refusal(rink.replace(rink.judges[0], spare)) == "409 revoked_official"
+  })
+}
+
+test "a replacement says how many sealed grades it withdrew, over all of the competition's programs" {
+  with_server(() => {
+    (rink, dee) = (open_rink(), add_official("Dee"))
+    [ann, bo, _] = rink.judges else panic("there are three")
+    (mia, noor) = (rink.add_program("Mia"), rink.add_program("Noor"))
+    rink.grade(rink.confirm(mia, "3A"), [0, 0, 0])
+    for _ in 0..2 { rink.grade(rink.confirm(mia, "2A"), [0]) }
+    rink.grade(rink.confirm(noor, "3A"), [0, 0])
+    expect bo.grade(rink.confirm(noor, "2A"), 0).status() == 200
+    gala = rink_with(rink.caller, rink.judges, "Gala")
+    elsewhere = gala.add_program()
+    gala.grade(gala.confirm(elsewhere, "3A"), [0])
+
+    tess = rink.caller
+    for (absent, substitute, count) in [
+      (ann, dee, 3),
+      (dee, ann, 0),
+      (tess, dee, 0),
+      (bo, tess, 2),
+    ] {
+      expect rink.replace(absent, substitute).int_at("grades_withdrawn") == count
+    }
+
+    expect ann.client.get(elsewhere).int_at("elements.0.own_grade") == 0
+    for reply in [
+      organizer().get(rink.path),
+      organizer().get("/competitions"),
+      post_competition("Open", dee.id, rink.judges.map(judge => judge.id)),
+    ] {
+      expect reply.status() < 300 and not reply.contains("grades_withdrawn")
+    }
+  })
+}
+
+test "a retry of a replacement is told how many grades it withdrew the first time" {
+  with_server(() => {
+    (rink, dee) = (open_rink(), add_official("Dee"))
+    rink.grade(rink.confirm(rink.add_program(), "3A"), [1, 2])
+    client = organizer().with_header("idempotency-key", "swap")
+    body = json.object().put("absent", rink.judges[0].id).put("substitute", dee.id).finish()
+    for _ in 0..2 {
+      expect client.post("{rink.path}/replacements", body).int_at("grades_withdrawn") == 1
+    }
   })
 }
