@@ -60,13 +60,27 @@ test "a judge's last grade either beats their replacement or doesn't count" {
       if i == 0 { late.grade(jump, 1) } else { rink.replace(late, substitute) }
     }))
 
-    expect replies[1].status() == 200
+    expect replies[1].status() == 200 and replies[1].int_at("grades_withdrawn") == 0
     if replies[0].status() == 200 {
       expect substitute.grade(jump, 2).status() == 409 and total(program) == "8.80"
     } else {
       expect replies[0].status() == 404 and total(program) == "null"
       expect substitute.grade(jump, 2).status() == 200 and total(program) == "9.60"
     }
+  })
+}
+
+test "a replacement counts each sealed grade that beats it, and no other" {
+  with_server(() => {
+    (rink, substitute) = (open_rink(), add_official("sue"))
+    jumps = List.filled_by(2, _ => rink.confirm(rink.add_program(), "3A"))
+    absent = rink.judges[0]
+    replies = simulate(only: [], () => tasks.map_index(3, i => {
+      if i < 2 { absent.grade(jumps[i], 1) } else { rink.replace(absent, substitute) }
+    }))
+
+    expect replies[2].int_at("grades_withdrawn")
+      == replies[..2].count(reply => reply.status() == 200)
   })
 }
 

@@ -192,7 +192,8 @@ fn Model.enter_as(edit self, called: Called, move: Move) {
 // another role or another seat.
 fn Model.replace(edit self, absent: Person) -> Person {
   substitute = @bench.pop() else add_official("substitute")
-  expect @rink.replace(absent, substitute).status() == 200
+  (reply, marks_before) = (@rink.replace(absent, substitute), @mark_count())
+  expect reply.status() == 200
   expect absent.client.get(@routines[0].path).status() == 404
   @bench.push(absent)
   for edit routine in @routines {
@@ -201,7 +202,12 @@ fn Model.replace(edit self, absent: Person) -> Person {
     }
   }
 
+  expect reply.int_at("grades_withdrawn") == marks_before - @mark_count()
   substitute
+}
+
+fn Model.mark_count(self) -> Int {
+  @routines.sum(routine => routine.skated.sum(element => element.marks.size))
 }
 
 fn Model.take_step(edit self, step: Step) {
