@@ -132,6 +132,9 @@ and that competition's caller and judges.
   `average_grade`, which is null if there are none. **A sealed grade counts only when its author is
   the reader,** since the average would give it away. For everyone else, it joins both figures once
   the whole panel has graded that element.
+- A replacement withdraws the absent judge's sealed grades for good, even if they come back. Its reply
+  has `grades_withdrawn`, which is how many there were in all of that competition's programs. That's 0
+  for replacing the caller.
 - A list has `items` and `next`. Pass `?from=NEXT` for the next page, and `limit` for up to 200.
 - A refusal is `{"error": CODE, "message": …}`.
 - Send an `Idempotency-Key` header with a write that you may retry. Without one, confirming an

@@ -146,6 +146,13 @@ pub fn Ballot.give(edit self, author: Reader, grade: Grade) {
   @seats[at].grade = grade
 }
 
+// Like `waiting_for`, this says who has graded, and nothing of what they gave.
+pub fn Ballot.has_sealed_grade(self, judge: Str) -> Bool {
+  @is_sealed() and @seats.any(seat => seat.judge == judge and seat.grade is not none)
+}
+
+pub spec fn Ballot.grade_count(self) -> Int { @seats.count(seat => seat.grade is not none) }
+
 // This is `earlier`, except that if it was sealed, the absent judge's seat is the substitute's and
 // has no grade.
 pub spec fn Ballot.is_handed_over(self, earlier: Ballot, absent: Str, substitute: Str) -> Bool {
@@ -165,6 +172,8 @@ pub fn Ballot.replace_judge(edit self, absent: Str, substitute: Str) {
 
   claim @is_sealed() == (old self).is_sealed()
   claim @is_handed_over(old self, absent, substitute)
+  claim (old self).grade_count() - @grade_count()
+    == if (old self).has_sealed_grade(absent) { 1 } else { 0 }
   claim if @is_sealed() {
     @judges() == substituted((old self).judges(), absent, substitute)
   }

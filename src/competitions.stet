@@ -1,5 +1,6 @@
 // The routes by which the organizer sets up a competition.
 import error
+import format
 import json { Json }
 import server/http { Created, Reply, Request, Response, SignedIn, Staff }
 import server/private_rows { read_as, Reader }
@@ -147,6 +148,7 @@ pub fn program_ids(state: State, competition: Str) -> List<Text> {
 }
 
 data Replacement is Json { absent: Text, substitute: Text }
+data Replaced is Json { competition: format.Flat<CompetitionView>, grades_withdrawn: Int }
 
 // Replaces a judge or the technical caller.
 fn replace_official(
@@ -157,25 +159,26 @@ fn replace_official(
 ) -> Response {
   database.write(request, organizer, (state, tx) => {
     access.check_organizer(tx)
-    row = reassign(edit state, competition, sent)
+    (row, grades_withdrawn) = reassign(edit state, competition, sent)
     tx.withhold_stored_responses(sent.absent)
-    http.json_of(200, view(state, competition, row))
+    shown = format.Flat(view(state, competition, row))
+    http.json_of(200, Replaced { competition: shown, grades_withdrawn })
   })
 }
 
-// Returns the competition with its new official.
-fn reassign(edit state: State, competition: Str, replacement: Replacement) -> Competition {
+// Returns the competition with its new official, and how many sealed grades were withdrawn.
+fn reassign(edit state: State, competition: Str, replacement: Replacement) -> (Competition, Int) {
   claim if (old state).is_valid() { state.is_valid() }
 
   // The substitute takes the absent official's place, and everyone else keeps theirs.
   spec before = old state
   claim if succeeds {
     before.competitions.row(competition) is some(earlier)
-      and state.competitions.row(competition) == result
+      and state.competitions.row(competition) == result.0
       and state.competitions.differs_only_at(before.competitions, competition)
-      and result.name == earlier.name
-      and result.judges == substituted(earlier.judges, replacement.absent, replacement.substitute)
-      and result.caller
+      and result.0.name == earlier.name
+      and result.0.judges == substituted(earlier.judges, replacement.absent, replacement.substitute)
+      and result.0.caller
         == if earlier.caller == replacement.absent {
           replacement.substitute
         } else {
@@ -194,6 +197,11 @@ fn reassign(edit state: State, competition: Str, replacement: Replacement) -> Co
     }
   }
 
+  // No grade goes without being counted, and none is counted that stays.
+  claim if succeeds {
+    result.1 == program_ids(before, competition).sum(id => grades_lost(before, state, id))
+  }
+
   Replacement { absent, substitute } = replacement
   var row = error.found(state.competitions.get(competition))
   if not row.has_official(absent) {
@@ -205,16 +213,21 @@ fn reassign(edit state: State, competition: Str, replacement: Replacement) -> Co
     fail error.conflict("The substitute already has a role here.", code: "already_assigned")
   }
 
+  var withdrawn = 0
   if row.judges.find(absent) is some(seat) {
     row.judges[seat] = substitute
-    hand_over_grading(edit state, competition, replacement)
+    withdrawn = hand_over_grading(edit state, competition, replacement)
   } else {
     row.caller = substitute
   }
 
   state.competitions.put(competition, row)
   proof replacing_keeps_valid(old state, state, competition, replacement)
-  row
+  (row, withdrawn)
+}
+
+spec fn grades_lost(before: State, after: State, id: Text) -> Int {
+  (before.programs.row(id)?.grade_count() else 0) - (after.programs.row(id)?.grade_count() else 0)
 }
 
 // What a replacement does to one row of the programs. Other competitions' stay as they were.
@@ -228,6 +241,8 @@ spec fn is_handed_over(
     now is some(program)
       and program.is_handed_over(earlier, replacement.absent, replacement.substitute)
       and program.has_same_calls(earlier)
+      and earlier.grade_count() - program.grade_count()
+        == earlier.sealed_grade_count(replacement.absent)
       and (not earlier.has_distinct_ids() or program.keeps_order_and_grades(earlier))
       and every judges: Panel {
         if earlier.is_graded_by(judges) {
@@ -239,13 +254,17 @@ spec fn is_handed_over(
   }
 }
 
-fn hand_over_grading(edit state: State, competition: Str, replacement: Replacement) {
+// Returns how many sealed grades were withdrawn.
+fn hand_over_grading(edit state: State, competition: Str, replacement: Replacement) -> Int {
   claim every id: Text {
     is_handed_over((old state).programs.row(id), state.programs.row(id), competition, replacement)
   }
 
+  claim result == program_ids(old state, competition).sum(id => grades_lost(old state, state, id))
+
   spec before = state.programs
-  ids = state.programs.all_with_key(it => it.competition, competition).keys()
+  ids = program_ids(state, competition)
+  var withdrawn = 0
   for done, id in ids {
     invariant every other: Text {
       if ids[..done].has(other) {
@@ -255,12 +274,18 @@ fn hand_over_grading(edit state: State, competition: Str, replacement: Replaceme
       }
     }
 
+    invariant withdrawn
+      == ids[..done].sum(other => before.row(other)?.sealed_grade_count(replacement.absent) else 0)
+
     var program = state.programs.get(id) else panic("the index has just listed it")
     if not program.is_missing_grades() { continue }
 
+    withdrawn += program.sealed_grade_count(replacement.absent)
     program.replace_judge(replacement.absent, replacement.substitute)
     state.programs.put(id, program)
   }
+
+  withdrawn
 }
 
 proof fn replacing_keeps_valid(before: State, after: State, competition: Str, sent: Replacement) {

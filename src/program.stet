@@ -152,6 +152,14 @@ pub fn Program.is_missing_grades(self) -> Bool {
   @elements.any(element => element.ballot.is_sealed())
 }
 
+pub fn Program.sealed_grade_count(self, judge: Str) -> Size {
+  @elements.count(element => element.ballot.has_sealed_grade(judge))
+}
+
+pub spec fn Program.grade_count(self) -> Int {
+  @elements.sum(element => element.ballot.grade_count())
+}
+
 // This is `earlier`, with each ballot handed over and nothing else changed.
 pub spec fn Program.is_handed_over(self, earlier: Program, absent: Str, substitute: Str) -> Bool {
   self == Program { ..earlier, elements: @elements }
@@ -165,6 +173,7 @@ pub spec fn Program.is_handed_over(self, earlier: Program, absent: Str, substitu
 pub fn Program.replace_judge(edit self, absent: Str, substitute: Str) {
   claim @is_handed_over(old self, absent, substitute)
   claim @has_same_calls(old self)
+  claim (old self).grade_count() - @grade_count() == (old self).sealed_grade_count(absent)
   claim if (old self).has_distinct_ids() { @keeps_order_and_grades(old self) }
   claim every judges: Panel {
     if (old self).is_graded_by(judges) { @is_graded_by(substituted(judges, absent, substitute)) }
