@@ -1,12 +1,5 @@
 # Notes
 
-## Open questions
-- **Is it acceptable that a judge's figures wait for unsealing?** The ticket asks for every grade
-  given, but an average that moved with a sealed grade would give that grade away, against rule 1.
-  So a sealed grade counts only when its author reads their own figures. For everyone else, the
-  organizer included, it joins `grades_given` and `average_grade` together, once the whole panel has
-  graded that element, so that the two always describe the same grades.
-
 ## Rules that must always hold
 1. Nobody else sees my grade, or a mean made from it, until the whole panel has graded that element.
 2. Each judge has one grade for an element, only they can give it, and once the grades are unsealed
@@ -62,6 +55,8 @@
   hundredths, with halves going away from zero, and the total isn't rounded again.
 - A substitute grades every element that's still sealed. The absent judge's grades for those are
   withdrawn unseen, even if they come back later. Their unsealed grades stand.
+- Both of a judge's figures wait for unsealing, for every reader but that judge. A grade joins
+  `grades_given` and `average_grade` together, once the whole panel has graded that element.
 - A judge's figures cover all of a competition's programs, finished or not, and elements that are
   under review, over their caps or listed in `struck`. A changed grade counts once, as it stands. One
   that was withdrawn, or struck while sealed, no longer counts, even for its author.
