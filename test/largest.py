@@ -90,24 +90,18 @@ try:
     call(ORGANIZER, "POST", f"{competition}/programs", {"skater": "one too many"}, 409)
     timed("refuse new values", lambda: set_values(variants[0].zfill(64), 409, cap=2))
 
-    # Every element is still sealed, so this rewrites them all in one change.
-    replacement = {"absent": judges[0]["id"], "substitute": substitute["id"]}
-    path = f"{competition}/replacements"
-    timed("replace a judge", lambda: call(ORGANIZER, "POST", path, replacement))
-    judges[0] = substitute
-
     def elements_of(program):
         lines = call(ORGANIZER, "GET", program)["elements"]
         return [f"{program}/elements/{line['id']}" for line in lines]
 
-    def grade_all(chosen):
+    def grade_all(chosen, graders):
         elements = [element for program in chosen for element in elements_of(program)]
 
         def grade_as(judge):
             for element in elements:
                 call(judge["token"], "PUT", f"{element}/grade", {"grade": 5})
 
-        in_parallel(grade_as, judges)
+        in_parallel(grade_as, graders)
 
     def check_figures(count):
         def read_as(token):
@@ -124,7 +118,25 @@ try:
         call(caller["token"], "POST", f"{element}/review")
         call(caller["token"], "DELETE", element, status=204)
 
-    timed("grade two programs", lambda: grade_all(programs[:2]))
+    def rename(element):
+        call(caller["token"], "POST", f"{element}/review")
+        call(caller["token"], "POST", f"{element}/review/close", {"code": codes[0]})
+
+    begun = programs[::100]
+    grade_all(begun, judges[:1])
+
+    # Every element is still sealed, so this rewrites them all in one change.
+    replacement = {"absent": judges[0]["id"], "substitute": substitute["id"]}
+    path = f"{competition}/replacements"
+    replaced = timed("replace a judge", lambda: call(ORGANIZER, "POST", path, replacement))
+    assert replaced["grades_withdrawn"] == len(begun) * ELEMENTS
+    judges[0] = substitute
+
+    timed("grade two programs", lambda: grade_all(programs[:2], judges))
+    timed("rename all of one", lambda: in_parallel(rename, elements_of(programs[1])))
+    lines = call(ORGANIZER, "GET", programs[1])["elements"]
+    assert [line["graded_as"] for line in lines] == codes
+    assert all(line["code"] == codes[0] for line in lines)
     timed("strike all of one", lambda: in_parallel(strike, elements_of(programs[1])))
 
     server.kill()
@@ -139,7 +151,7 @@ try:
     check_figures(2 * ELEMENTS)
 
     if "--fully-graded" in sys.argv:
-        timed("grade the rest", lambda: grade_all(programs[2:]))
+        timed("grade the rest", lambda: grade_all(programs[2:], judges))
         check_figures(PROGRAMS * ELEMENTS)
 
     server.terminate()
