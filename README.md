@@ -156,6 +156,8 @@ and that competition's caller and judges.
   caller changes no program.
 - Replacing a judge withdraws only that judge's sealed grades, and never unseals an element. It
   reaches every program in that competition, and none in another.
+- A replacement counts exactly as many grades as that competition's programs lose by it. That its reply
+  has this number, as `grades_withdrawn`, is only tested.
 
 **Scores**
 - The mean of the grades' points leaves out one highest and one lowest, is rounded to the nearest
@@ -191,6 +193,7 @@ and that competition's caller and judges.
 - Once those checks pass, confirming puts the element at its position, unless the position is bad or
   the program is full. Striking works exactly when the element is under review, and adds it to
   `struck` exactly when it's unsealed. Both keep the other elements' calls, grades and order.
+- A line's `graded_as` is null exactly while its grades are sealed.
 - Replacing a judge changes no call, and moves no element.
 - Finishing a program, or taking that back, changes nothing else in it.
 
@@ -206,10 +209,14 @@ and that competition's caller and judges.
   a variant has its jump's cap. None of those can change while it uses them, and its code can't be
   given values while it's a combination.
 - A variant counts as a jump of its own competition that isn't a variant.
+- No jump is given new values if its code has a `+`, unless it's a variant whose only `+` begins the
+  ending `+REP` or `+COMBO`. Nor is one whose code has `<` or `!`, unless it's a variant.
 - Only its author gives or changes a grade, and nobody changes an unsealed one. But a replacement
   withdraws sealed grades, and striking a sealed element removes all of its own.
 - Unsealed grades stay on the sheet, in their element's line or in `struck`. That list only
   grows, at its end, and only by unsealed elements.
+- When an element is unsealed, its `graded_as` is its code. It's the same from then on, for as long as
+  the element has a line.
 - A sealed element waits for the competition's current panel, whose size never changes. It's unsealed
   only when all of those judges have graded.
 
@@ -220,8 +227,10 @@ and that competition's caller and judges.
   token, or renewed it. It's only tested that a token stops working once it's replaced or revoked.
 - They show that routes pass the rules in src/state.stet. That those rules refuse a bad change is
   tested, by making such changes.
-- The caps see a combination's jumps only if its code has no values of its own. If the organizer
-  enters `3Lz+3T` as a jump, the caps on `3Lz` and `3T` neither count it nor limit it.
+- The caps see a combination's jumps only if its code has no values of its own. If `3Lz+3T` is a jump
+  in older data, or is entered as a spin or other element, the caps on `3Lz` and `3T` neither count it
+  nor limit it. A variant such as `3Lz+REP` is one jump, even if a jump has the code `REP`.
+- Nothing checks that a variant names the right jump, so `3Lz<` may count as `2T`.
 - The proofs about every route hold for any data that these routes can build from an empty store.
   Nothing checks the stored rules against older data.
 - The store refuses most damaged files at startup. But if a file is cut short after a crash, as by a
@@ -238,10 +247,11 @@ The rest is only tested:
 - That every route refuses a token that stopped working while the request was arriving.
 - That a pending token is confirmed only by a request that's sent with it, and can do nothing else.
 - That a renewal can be completed whichever reply is lost, and that older data opens with its scores.
-- That grades in older data count toward the judges' figures.
+- That grades in older data count toward the judges' figures, and that its lines have their `graded_as`.
 - That a retry of a write that the previous build accepted gets its first reply. That's not tested
   with a first token.
-- Which refusal bad values get, and that a code that's no longer in use can be corrected.
+- Which refusal bad values get, that unchanged values are accepted, and that a code that's no longer
+  in use can be corrected.
 - That a route accepts a valid request, saves what was asked for, and replies from what it saved.
 - That nothing else gives away a sealed grade: the lists, the replies to writes, and the rest of
   `GET C`. Two runs that differ in one grade are compared on every route.
