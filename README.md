@@ -23,8 +23,8 @@ pending token, which can do nothing but `POST /me/token/confirm`. The old token 
   organizer can renew a first token themselves, and hand over the renewed one. It works as usual, and
   `is_renewed` is true, so the official can't tell. The organizer's copy then reads their sealed grades,
   and can call or grade as them. Once the official has renewed, that copy stops working, and so does
-  any pending token that the organizer asked for. What was done with it stands. An official who can't
-  complete a renewal should take it that someone else has their token.
+  any pending token that the organizer asked for. What was done with it stands. A renewal that gets 401
+  is a sign that someone else has used the token.
 - **Older data doesn't say who has renewed,** so all of its tokens count as first tokens, and every
   official has to renew before they next call or grade. Its calls and grades stand, and read as
   before. So until a judge renews, their token still shows their sealed grades. An older build can't
