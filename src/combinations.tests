@@ -1,27 +1,12 @@
 // Scenes for jump combinations and variants. Every element is graded 1, 2 and 5.
 import server/scenarios { Reply, kill, start }
-import ./rink {
-  code_json, counting_as, lutz_rink, open_rink, organizer, refusal, Rink, total, values_json,
-  with_server,
-}
+import ./rink { code_json, open_rink, organizer, refusal, Rink, total, values_json, with_server }
 
 with scenarios
 
-fn variant_of(jump: Str) -> Text { counting_as(jump, values_json(:jump, 4.7, 0.47)) }
+const rink_codes: [Str] = ["3Lz", "3Lz<", "3F", "3T", "2T", "CCoSp4"]
 
-// Each step of grade is worth a tenth of the base value.
-fn jump_rink() -> Rink {
-  rink = lutz_rink()
-  for (code, body) in [
-    ("3Lz<", variant_of("3Lz")),
-    ("3F", values_json(:jump, 5.3, 0.53, cap: 2)),
-    ("CCoSp4", values_json(:spin, 3.5, 0.35)),
-  ] {
-    expect rink.set_values(code, body).status() == 200
-  }
-
-  rink
-}
+fn variant_of(jump: Str) -> Text { values_json(:jump, 4.7, 0.47, counts_as: jump) }
 
 fn skate(rink: Rink, codes: [Str]) -> (Text, List<Text>) { rink.skate(codes, [1, 2, 5]) }
 
@@ -46,7 +31,7 @@ fn jumps(sheet: Reply, at: Int) -> Text {
 
 test "a combination earns its jumps' base values, and is graded as its highest jump" {
   with_server(() => {
-    rink = jump_rink()
+    rink = open_rink(codes: rink_codes)
     (mia, _) = skate(rink, ["3Lz+3T", "2T+3T", "CCoSp4"])
     expect column(mia, "code") == `"3Lz+3T" "2T+3T" "CCoSp4"`
     expect column(mia, "base_value") == "10.10 5.50 3.50"
@@ -63,7 +48,7 @@ test "a combination earns its jumps' base values, and is graded as its highest j
 
 test "a code that's neither known nor a combination is refused, and changes nothing" {
   with_server(() => {
-    rink = jump_rink()
+    rink = open_rink(codes: rink_codes)
     (mia, elements) = skate(rink, ["3Lz"])
     expect rink.open_review(elements[0]).status() == 200
     before = organizer().get(mia).body
@@ -88,7 +73,7 @@ test "a code that's neither known nor a combination is refused, and changes noth
 
 test "a combination has to fit in a code's 64 characters" {
   with_server(() => {
-    rink = jump_rink()
+    rink = open_rink(codes: rink_codes)
     (long, mia) = ("4".repeat(61), rink.add_program())
     expect rink.set_values(long, values_json(:jump, 4, 1)).status() == 200
     expect rink.caller.client.post("{mia}/elements", code_json("{long}+3T")).status() == 201
@@ -98,7 +83,7 @@ test "a combination has to fit in a code's 64 characters" {
 
 test "a combination keeps its own code and its jumps' in use, until a review renames it" {
   with_server(() => {
-    rink = jump_rink()
+    rink = open_rink(codes: rink_codes)
     (mia, elements) = skate(rink, ["3F+3T+2T"])
     other = values_json(:spin, 9, 1)
     in_use = ["3F", "3T", "2T", "3F+3T+2T"]
@@ -118,7 +103,7 @@ test "a combination keeps its own code and its jumps' in use, until a review ren
 
 test "every form of a jump counts toward its cap, as the calls stand after each review" {
   with_server(() => {
-    rink = jump_rink()
+    rink = open_rink(codes: rink_codes)
     (mia, elements) = skate(rink, ["3Lz+3T", "3Lz<", "3Lz+2T", "3Lz"])
     expect column(mia, "base_value") == "10.10 4.70 1.30 5.90"
     expect column(mia, "mean") == "1.18 0.94 0.26 1.18"
@@ -147,7 +132,7 @@ test "every form of a jump counts toward its cap, as the calls stand after each 
 
 test "jumps count from left to right, and while they're sealed" {
   with_server(() => {
-    rink = jump_rink()
+    rink = open_rink(codes: rink_codes)
     (mia, _) = skate(rink, ["3T", "3T+3T+2T", "3T+3T"])
     expect column(mia, "points") == "5.04 6.34 0.00" and total(mia) == "11.38"
     expect jumps(organizer().get(mia), 1) == "3T 4.20, 3T 4.20 over, 2T 1.30"
@@ -173,18 +158,18 @@ test "jumps count from left to right, and while they're sealed" {
 
 test "a variant has to be a jump with no cap, and to name a jump that isn't a variant" {
   with_server(() => {
-    rink = jump_rink()
+    rink = open_rink(codes: rink_codes)
     expect open_rink("Gala").set_values("4F", values_json(:jump, 11, 1.1)).status() == 200
     for jump in ["4F", "3Fe", "3Lz<", "CCoSp4", "3F+3T"] {
       expect refusal(rink.set_values("3Fe", variant_of(jump))) == "400 bad_variant"
     }
 
     for body in [
-      values_json(:jump, 4, 1, cap: 2),
-      values_json(:spin, 4, 1),
-      values_json(:other, 4, 1),
+      values_json(:jump, 4, 1, cap: 2, counts_as: "3F"),
+      values_json(:spin, 4, 1, counts_as: "3F"),
+      values_json(:other, 4, 1, counts_as: "3F"),
     ] {
-      expect rink.set_values("3Fe", counting_as("3F", body)).status() == 400
+      expect rink.set_values("3Fe", body).status() == 400
     }
 
     // These would also get 409.
@@ -195,14 +180,14 @@ test "a variant has to be a jump with no cap, and to name a jump that isn't a va
 
     expect rink.set_values("3Fe", variant_of("3F")).text_at("counts_as") == "3F"
     listed = rink.judges[0].client.get("{rink.path}/element-types")
-    expect listed.text_at("items.4.code") == "3Fe" and listed.text_at("items.4.counts_as") == "3F"
+    expect listed.text_at("items.2.code") == "3Fe" and listed.text_at("items.2.counts_as") == "3F"
     expect listed.body.count("counts_as") == 2
   })
 }
 
 test "a variant keeps its jump a jump, and an element that has it keeps both in use" {
   with_server(() => {
-    rink = jump_rink()
+    rink = open_rink(codes: rink_codes)
     lutz = values_json(:jump, 5.9, 0.59, cap: 1)
     expect rink.set_values("3Lz", lutz).status() == 200
     for body in [values_json(:spin, 5.9, 0.59), variant_of("3F")] {
@@ -230,7 +215,7 @@ test "a variant keeps its jump a jump, and an element that has it keeps both in 
 
 test "a variant goes by its jump's cap as it was corrected before the first attempt" {
   with_server(() => {
-    rink = jump_rink()
+    rink = open_rink(codes: rink_codes)
     expect rink.set_values("3Lz", values_json(:jump, 5.9, 0.59, cap: 1)).status() == 200
     (mia, _) = skate(rink, ["3Lz<", "3Lz<"])
     expect column(mia, "points") == "5.64 0.00"
@@ -242,8 +227,8 @@ test "a variant goes by its jump's cap as it was corrected before the first atte
 
 test "a code that has values of its own is never split" {
   with_server(() => {
-    rink = jump_rink()
-    repeated = counting_as("3Lz", values_json(:jump, 4.1, 0.41))
+    rink = open_rink(codes: rink_codes)
+    repeated = values_json(:jump, 4.1, 0.41, counts_as: "3Lz")
     expect rink.set_values("3Lz+REP", repeated).status() == 200
     (mia, _) = skate(rink, ["3Lz", "3Lz+REP", "3Lz+2T"])
     expect column(mia, "points") == "7.08 4.92 1.56" and total(mia) == "13.56"

@@ -1,21 +1,22 @@
 // Scenes for which codes a jump may be given.
 import server/scenarios { stored_rows }
-import ./rink { counting_as, lutz_rink, organizer, refusal, total, values_json, with_server }
+import ./rink { lutz_codes, open_rink, organizer, refusal, total, values_json, with_server }
 
 with scenarios
 
 test "a combination can't be entered as a jump, so its jumps count toward their caps" {
   with_server(() => {
-    rink = lutz_rink()
+    rink = open_rink(codes: lutz_codes)
     whole = values_json(:jump, 10.1, 1.01)
+    variant = values_json(:jump, 10.1, 1.01, counts_as: "3Lz")
     before = (organizer().get("{rink.path}/element-types").body, stored_rows())
     replies = [
-      rink.set_values("3Lz+3T", counting_as("3Lz", whole)),
-      rink.set_values("3Lz+3T", counting_as("4F", whole)),
+      rink.set_values("3Lz+3T", variant),
+      rink.set_values("3Lz+3T", values_json(:jump, 10.1, 1.01, counts_as: "4F")),
       rink.set_values("3Lz+3T", whole),
       rink.set_values("3F+3Lo", whole),
       rink.set_values("3Lz+REP", whole),
-      rink.set_values("3Lz+3T+REP", counting_as("3Lz", whole)),
+      rink.set_values("3Lz+3T+REP", variant),
     ]
 
     after = (organizer().get("{rink.path}/element-types").body, stored_rows())
@@ -30,10 +31,10 @@ test "a combination can't be entered as a jump, so its jumps count toward their 
 
 test "a variant may end in +REP or +COMBO, and what isn't a jump may have any code" {
   with_server(() => {
-    rink = lutz_rink()
+    rink = open_rink(codes: lutz_codes)
     for (code, body) in [
-      ("3Lz+REP", counting_as("3Lz", values_json(:jump, 4.1, 0.41))),
-      ("3Lz<+COMBO", counting_as("3Lz", values_json(:jump, 4.7, 0.47))),
+      ("3Lz+REP", values_json(:jump, 4.1, 0.41, counts_as: "3Lz")),
+      ("3Lz<+COMBO", values_json(:jump, 4.7, 0.47, counts_as: "3Lz")),
       ("StaLi4+RoLi4", values_json(:other, 10.9, 1.09)),
     ] {
       expect rink.set_values(code, body).status() == 200
@@ -49,7 +50,7 @@ test "a variant may end in +REP or +COMBO, and what isn't a jump may have any co
 
 test "a jump that's marked < or ! needs counts_as, so it counts toward a cap" {
   with_server(() => {
-    rink = lutz_rink()
+    rink = open_rink(codes: lutz_codes)
     short = values_json(:jump, 4.7, 0.47)
     before = stored_rows()
     for code in ["3Lz<", "3Lz<<", "3F!"] {
@@ -62,8 +63,10 @@ test "a jump that's marked < or ! needs counts_as, so it counts toward a cap" {
 
     expect stored_rows() == before
     expect rink.set_values("CSp<", values_json(:spin, 2, 0.2)).status() == 200
-    expect refusal(rink.set_values("3Lz<", counting_as("4F", short))) == "400 bad_variant"
-    expect rink.set_values("3Lz<", counting_as("3Lz", short)).status() == 200
+    misnamed = values_json(:jump, 4.7, 0.47, counts_as: "4F")
+    expect refusal(rink.set_values("3Lz<", misnamed)) == "400 bad_variant"
+    variant = values_json(:jump, 4.7, 0.47, counts_as: "3Lz")
+    expect rink.set_values("3Lz<", variant).status() == 200
     (mia, _) = rink.skate(["3Lz", "3Lz", "3Lz<"], [0, 0, 0])
     expect total(mia) == "11.80"
     expect refusal(rink.set_values("3Lz<", short)) == "400 bad_code"
@@ -72,16 +75,17 @@ test "a jump that's marked < or ! needs counts_as, so it counts toward a cap" {
 
 test "another mark can be entered without counts_as, and mended by renaming its elements" {
   with_server(() => {
-    rink = lutz_rink()
+    rink = open_rink(codes: lutz_codes)
     slip = values_json(:jump, 5.9, 0.59)
+    mended = values_json(:jump, 5.9, 0.59, counts_as: "3Lz")
     expect rink.set_values("3Lzq", slip).status() == 200
     (mia, elements) = rink.skate(["3Lz", "3Lz", "3Lzq"], [0, 0, 0])
     expect total(mia) == "17.70"
-    expect refusal(rink.set_values("3Lzq", counting_as("3Lz", slip))) == "409 in_use"
+    expect refusal(rink.set_values("3Lzq", mended)) == "409 in_use"
 
     rink.rename(elements[2], "2T")
     expect total(mia) == "13.10" and organizer().get(mia).text_at("elements.2.graded_as") == "3Lzq"
-    expect rink.set_values("3Lzq", counting_as("3Lz", slip)).status() == 200
+    expect rink.set_values("3Lzq", mended).status() == 200
     rink.rename(elements[2], "3Lzq")
     expect total(mia) == "11.80"
   })

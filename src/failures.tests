@@ -3,8 +3,8 @@
 import tasks
 import server/scenarios { Reply, stored_rows }
 import ./rink {
-  add_official, code_json, counting_as, invite, open_rink, organizer, Person, Rink, Sample,
-  rink_with, signed_in, total, values_json, with_server,
+  add_official, code_json, invite, open_rink, organizer, Person, Rink, Sample, rink_with, signed_in,
+  total, values_json, with_server,
 }
 
 with scenarios
@@ -132,7 +132,7 @@ test "a read that races the last grade and a strike counts all of the element's 
 test "a change of values either beats a combination's call, or is refused" {
   with_server(() => {
     rink = open_rink()
-    expect rink.set_values("3A<", counting_as("3A", values_json(:jump, 6, 0.6))).status() == 200
+    expect rink.set_values("3A<", values_json(:jump, 6, 0.6, counts_as: "3A")).status() == 200
     program = rink.add_program()
     replies = simulate(only: [], () => tasks.map_index(3, i => match i {
       0 => rink.set_values("3A", values_json(:jump, 8, 0.8, cap: 2))
@@ -266,9 +266,9 @@ test "nor does calling or grading the longest combination" {
   with_server(() => {
     rink = open_rink(panel_size: 15)
     (jump, variant) = ("\"".repeat(64), "\"".repeat(20))
-    values = values_json(:jump, 1_000, 200)
-    expect rink.set_values(jump.percent_encode(), values).status() == 200
-    expect rink.set_values(variant.percent_encode(), counting_as(jump, values)).status() == 200
+    expect rink.set_values(jump.percent_encode(), values_json(:jump, 1_000, 200)).status() == 200
+    values = values_json(:jump, 1_000, 200, counts_as: jump)
+    expect rink.set_values(variant.percent_encode(), values).status() == 200
     program = rink.add_program()
 
     before = stored_size()

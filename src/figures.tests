@@ -1,8 +1,7 @@
 import json
 import server/scenarios { Reply, TestClient, kill, start }
 import ./rink {
-  add_official, open_rink, organizer, Person, post_competition, Rink, rink_with, values_json,
-  with_server,
+  add_official, open_rink, organizer, Person, post_competition, Rink, rink_with, with_server,
 }
 
 expect average_of([]) is none
@@ -14,15 +13,6 @@ expect average_of([-5, 1, 1]) == -1
 expect average_of([1, 0, 0, 0, 0, 0, 0, 0]) == 0.13
 expect average_of([-1, 0, 0, 0, 0, 0, 0, 0]) == -0.13
 
-// Each step of grade is worth a tenth of the base value.
-fn lutz_rink(caller: Person, judges: List<Person>) -> Rink {
-  rink = rink_with(caller, judges)
-  expect rink.set_values("3Lz", values_json(:jump, 5.9, 0.59, cap: 2)).status() == 200
-  expect rink.set_values("3T", values_json(:jump, 4.2, 0.42, cap: 2)).status() == 200
-  expect rink.set_values("CCoSp4", values_json(:spin, 3.5, 0.35)).status() == 200
-  rink
-}
-
 fn expect_all_read(rink: Rink, figures: Str) {
   expect rink.figures(organizer()) == figures
   for official in rink.judges + [rink.caller] { expect rink.figures(official.client) == figures }
@@ -32,7 +22,7 @@ test "each judge's figures follow their own grades, through reviews and replacem
     with scenarios {
   with_server(() => {
     judges = [add_official("Ann"), add_official("Bo"), add_official("Cy")]
-    rink = lutz_rink(add_official("Tess"), judges)
+    rink = rink_with(add_official("Tess"), judges, codes: ["3Lz", "3T", "CCoSp4"])
     expect_all_read(rink, "0 null, 0 null, 0 null")
     mia = rink.add_program("Mia")
     elements = ["3Lz+3T", "3Lz", "CCoSp4"].map(code => rink.confirm(mia, code))
@@ -74,7 +64,7 @@ test "each judge's figures follow their own grades, through reviews and replacem
     expect_all_read(rink, "7 0.57, 6 -1.17, 7 3.71")
 
     // Each competition has its own figures.
-    second = lutz_rink(rink.caller, judges)
+    second = rink_with(rink.caller, judges, codes: ["CCoSp4"])
     spins = second.add_program()
     second.grade(second.confirm(spins, "CCoSp4"), [1, -1, 5])
     for _ in 0..7 { second.grade(second.confirm(spins, "CCoSp4"), [0, 0, 5]) }

@@ -2,8 +2,8 @@ import server/access_test { Customer }
 import server/request_search
 import server/scenarios { anonymous, kill, start }
 import ./rink {
-  add_official, counting_as, open_rink, organizer, post_competition, refusal, signed_in,
-  values_json, with_server,
+  add_official, open_rink, organizer, post_competition, refusal, signed_in, values_json,
+  with_server,
 }
 import ./scoring { Kind }
 
@@ -139,7 +139,7 @@ test "values that can't be scored are refused" with scenarios {
 fn set_up_competition(name: Str) -> Customer {
   rink = open_rink(name, panel_size: 4)
   expect rink.set_values("StSq", values_json(:other, 3, 0.3)).status() == 200
-  expect rink.set_values("3A<", counting_as("3A", values_json(:jump, 6, 0.6))).status() == 200
+  expect rink.set_values("3A<", values_json(:jump, 6, 0.6, counts_as: "3A")).status() == 200
   program = rink.add_program("{name} skater")
   (jump, spin) = (rink.confirm(program, "3A"), rink.confirm(program, "CSp"))
   rink.grade(jump, [1, 2, 3, 4])

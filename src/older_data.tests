@@ -3,8 +3,7 @@
 // swapped his token. The zeros that padded the journal's end are cut off.
 import server/scenarios { kill, start }
 import ./rink {
-  code_json, counting_as, organizer, Person, refusal, Rink, signed_in, total, values_json,
-  with_data,
+  code_json, organizer, Person, refusal, Rink, signed_in, total, values_json, with_data,
 }
 
 const store_files: [(Str, [u8])] = embed "../test/older_data/"
@@ -172,7 +171,7 @@ fn graded_as(path: Str) -> List<Text> {
 test "an older marked jump can be made a variant once its elements are renamed" with scenarios {
   with_data(before_graded_as, () => {
     (rink, short) = (older_cup(), element_at(cup_mia, 3))
-    variant = counting_as("3Lz", values_json(:jump, 4.7, 0.47))
+    variant = values_json(:jump, 4.7, 0.47, counts_as: "3Lz")
     expect refusal(rink.set_values("3Lz<", variant)) == "409 in_use"
 
     rink.rename(short, "2T")

@@ -1,7 +1,7 @@
 import server/scenarios { kill, start }
 import server/two_worlds
 import ./rink {
-  add_official, code_json, lutz_rink, open_rink, organizer, refusal, total, values_json,
+  add_official, code_json, lutz_codes, open_rink, organizer, refusal, total, values_json,
   with_server,
 }
 
@@ -172,7 +172,7 @@ test "renaming an early jump changes whether a later one scores" {
 
 test "a line keeps the code that it was graded as, however often it's renamed" {
   with_server(() => {
-    rink = lutz_rink()
+    rink = open_rink(codes: lutz_codes)
     (mia, elements) = rink.skate(["3Lz"], [5, 5, 5])
     for (code, expected_total) in [("3Lz", "8.85"), ("2T", "1.95"), ("3T", "6.30")] {
       if code != "3Lz" { rink.rename(elements[0], code) }
@@ -195,7 +195,7 @@ test "a line keeps the code that it was graded as, however often it's renamed" {
 
 test "a line is graded as nothing while it's sealed, and then as the code that it has at the time" {
   with_server(() => {
-    rink = lutz_rink()
+    rink = open_rink(codes: lutz_codes)
     (noor, elements) = rink.skate(["3T"], [0, 0])
     expect organizer().get(noor).json_at("elements.0.graded_as") == "null"
     rink.rename(elements[0], "3Lz+3T")

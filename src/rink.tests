@@ -2,7 +2,7 @@
 import json
 import server/scenarios { Reply, TestClient, as_user, move_clock, served_routes, start, write_file }
 import ./main
-import ./scoring { BaseValue, Cap, GradePoints, Kind, Points, Values }
+import ./scoring { Kind, Points }
 
 const organizer_token = "the-organizer-token-for-tests"
 
@@ -64,43 +64,68 @@ pub fn post_competition(name: Str, caller: Str, judges: List<Text>) -> Reply {
 
 pub data Rink { path: Text, caller: Person, judges: List<Person> }
 
-// The body that sets an element's values, where each grade is worth `step` more than the last.
-pub fn values_json(kind: Kind, base_value: BaseValue, step: Points, cap: Cap? = none) -> Text {
-  grade_points = List.filled_by(11, i => GradePoints(step * (i - 5)))
-  json.encode(Values { kind, base_value, grade_points, cap })
+// Unlike the server's `Values`, this can hold what the server has to refuse.
+data SentValues is json.Json {
+  kind: Kind,
+  base_value: Points,
+  grade_points: List<Points>,
+  cap: Int?,
+  counts_as: Text?,
 }
 
-// Adds `counts_as` to such a body.
-pub fn counting_as(jump: Str, body: Str) -> Text {
-  "{body.trim_suffix("}")},\"counts_as\":{json.quote(jump)}}"
+// The body that sets an element's values, where each grade is worth `step` more than the last.
+pub fn values_json(
+  kind: Kind,
+  base_value: Points,
+  step: Points,
+  cap: Int? = none,
+  counts_as: Str? = none,
+) -> Text {
+  grade_points = List.filled_by(11, i => step * (i - 5))
+  json.encode(SentValues { kind, base_value, grade_points, cap, counts_as })
 }
 
 pub fn Rink.set_values(self, code: Str, body: Str) -> Reply {
   organizer().put("{@path}/element-types/{code.replace("<", "%3C")}", body)
 }
 
-// A competition with officials of its own, two jumps and a spin.
-pub fn open_rink(name: Str = "Nationals", panel_size: Size = 3) -> Rink {
-  caller = add_official("{name} caller")
-  rink_with(caller, List.filled_by(panel_size, i => add_official("{name} judge {i}")), name)
+// The codes that a rink can open with. Each step of grade is worth a tenth of the base value.
+fn usual_values(code: Str) -> Text {
+  match code {
+    "3A" => values_json(:jump, 8, 0.8, cap: 1)
+    "2A" => values_json(:jump, 3.3, 0.33, cap: 2)
+    "3Lz" => values_json(:jump, 5.9, 0.59, cap: 2)
+    "3Lz<" => values_json(:jump, 4.7, 0.47, counts_as: "3Lz")
+    "3F" => values_json(:jump, 5.3, 0.53, cap: 2)
+    "3T" => values_json(:jump, 4.2, 0.42, cap: 2)
+    "2T" => values_json(:jump, 1.3, 0.13)
+    "CSp" => values_json(:spin, 2, 0.2)
+    "CCoSp4" => values_json(:spin, 3.5, 0.35)
+    else => panic("{code} has no usual values")
+  }
 }
 
-pub fn rink_with(caller: Person, judges: List<Person>, name: Str = "Nationals") -> Rink {
+const axel_codes: [Str] = ["3A", "2A", "CSp"]
+pub const lutz_codes: [Str] = ["3Lz", "3T", "2T"]
+
+// A competition with officials of its own, and the usual values for just these codes.
+pub fn open_rink(name: Str = "Nationals", panel_size: Size = 3, codes: [Str] = axel_codes) -> Rink {
+  caller = add_official("{name} caller")
+  rink_with(caller, List.filled_by(panel_size, i => add_official("{name} judge {i}")), name, codes)
+}
+
+pub fn rink_with(
+  caller: Person,
+  judges: List<Person>,
+  name: Str = "Nationals",
+  codes: [Str] = axel_codes,
+) -> Rink {
   id = post_competition(name, caller.id, judges.map(judge => judge.id)).text_at("id")
   rink = Rink { path: "/competitions/{id}", caller, judges }
-  expect rink.set_values("3A", values_json(:jump, 8, 0.8, cap: 1)).status() == 200
-  expect rink.set_values("2A", values_json(:jump, 3.3, 0.33, cap: 2)).status() == 200
-  expect rink.set_values("CSp", values_json(:spin, 2, 0.2)).status() == 200
-  rink
-}
+  for code in codes {
+    expect rink.set_values(code, usual_values(code)).status() == 200
+  }
 
-// A competition that also has 3Lz and 3T, with caps of 2, and 2T, with none. Each step of grade is
-// worth a tenth of the base value.
-pub fn lutz_rink() -> Rink {
-  rink = open_rink()
-  expect rink.set_values("3Lz", values_json(:jump, 5.9, 0.59, cap: 2)).status() == 200
-  expect rink.set_values("3T", values_json(:jump, 4.2, 0.42, cap: 2)).status() == 200
-  expect rink.set_values("2T", values_json(:jump, 1.3, 0.13)).status() == 200
   rink
 }
 
