@@ -1,6 +1,8 @@
 // Scenes for jump combinations and variants. Every element is graded 1, 2 and 5.
 import server/scenarios { Reply, kill, start }
-import ./rink { code_json, open_rink, organizer, refusal, Rink, total, values_json, with_server }
+import ./rink {
+  code_json, column, open_rink, organizer, refusal, Rink, total, values_json, with_server,
+}
 
 with scenarios
 
@@ -9,14 +11,6 @@ const rink_codes: [Str] = ["3Lz", "3Lz<", "3F", "3T", "2T", "CCoSp4"]
 fn variant_of(jump: Str) -> Text { values_json(:jump, 4.7, 0.47, counts_as: jump) }
 
 fn skate(rink: Rink, codes: [Str]) -> (Text, List<Text>) { rink.skate(codes, [1, 2, 5]) }
-
-// One field of every line, as in "11.28 6.34".
-fn column(program: Str, field: Str) -> Text {
-  sheet = organizer().get(program)
-  List
-    .filled_by(sheet.int_at("elements.size"), at => sheet.json_at("elements.{at}.{field}"))
-    .join(" ")
-}
 
 // A line's jumps, as in "3Lz 5.90 over, 2T 1.30".
 fn jumps(sheet: Reply, at: Int) -> Text {
@@ -91,8 +85,8 @@ test "a combination keeps its own code and its jumps' in use, until a review ren
 
     // A code is split at every plus, so values for some of it make no difference.
     expect rink.set_values("3F+3T", other).status() == 200
-    expect rink.open_review(elements[0]).status() == 200
-    expect rink.close_review(elements[0], "3F+3T+2T").status() == 200 and total(mia) == "11.86"
+    rink.rename(elements[0], "3F+3T+2T")
+    expect total(mia) == "11.86"
 
     expect rink.open_review(elements[0]).status() == 200
     expect rink.close_review(elements[0], "3F+3T").json_at("jumps") == "[]"
@@ -142,7 +136,7 @@ test "jumps count from left to right, and while they're sealed" {
     added = rink.caller.client.post("{mia}/elements", `{"code":"3Lz<+3T","position":1}`)
     missed = "{mia}/elements/{added.text_at("id")}"
     rink.grade(missed, [1, 2])
-    for reader in [organizer(), rink.caller.client] + rink.judges.map(judge => judge.client) {
+    for reader in rink.readers() {
       sheet = reader.get(mia)
       expect jumps(sheet, 0) == "3Lz< 4.70, 3T 4.20"
       expect sheet.json_at("elements.0.base_value") == "8.90"

@@ -58,13 +58,11 @@ test "a replaced official's retry isn't shown the reply that they once got" {
   with_server(() => {
     rink = open_rink()
     jump = rink.confirm(rink.add_program(), "3A")
-    client = rink.judges[0].client.with_header("idempotency-key", "first")
-    absent = Person { ..rink.judges[0], client }
+    absent = rink.judges[0].with_key("first")
     for _ in 0..2 { expect absent.grade(jump, 4).int_at("own_grade") == 4 }
 
     // Another judge's key is their own, even if it's spelled the same.
-    other = rink.judges[1].client.with_header("idempotency-key", "first")
-    expect other.put("{jump}/grade", `{"grade":1}`).int_at("own_grade") == 1
+    expect rink.judges[1].with_key("first").grade(jump, 1).int_at("own_grade") == 1
 
     expect rink.replace(absent, add_official("sue")).status() == 200
     expect refusal(absent.grade(jump, 4)) == "409 already_done"
@@ -122,7 +120,7 @@ test "a retry of a replacement is told how many grades it withdrew the first tim
   with_server(() => {
     (rink, dee) = (open_rink(), add_official("Dee"))
     rink.grade(rink.confirm(rink.add_program(), "3A"), [1, 2])
-    client = organizer().with_header("idempotency-key", "swap")
+    client = Person { id: "organizer", client: organizer() }.with_key("swap").client
     body = json.object().put("absent", rink.judges[0].id).put("substitute", dee.id).finish()
     for _ in 0..2 {
       expect client.post("{rink.path}/replacements", body).int_at("grades_withdrawn") == 1

@@ -155,7 +155,7 @@ test "a change of values either beats a combination's call, or is refused" {
 // The three judges grade the jump while the caller confirms a spin.
 fn act(rink: Rink, program: Str, jump: Str, actor: Int) -> Reply {
   if actor < 3 { return rink.judges[actor].grade(jump, actor) }
-  caller = rink.caller.client.with_header("idempotency-key", "second-element")
+  caller = rink.caller.with_key("second-element").client
   caller.post("{program}/elements", code_json("CSp"))
 }
 
@@ -228,7 +228,7 @@ test "finishing a program over and over doesn't keep a copy of its sheet each ti
 
     before = stored_size()
     for attempt in 0..10 {
-      caller = rink.caller.client.with_header("idempotency-key", "finish-{attempt}")
+      caller = rink.caller.with_key("finish-{attempt}").client
       expect caller.post("{program}/finish", "").int_at("elements.size") == 50
     }
 
@@ -253,7 +253,7 @@ test "no official's request adds more than 4 KB to the store" {
     Sample { method, path, body } = samples[each(0..samples.size)]
     before = stored_size()
     statuses = [rink.caller, rink.judges[14]].map(official => {
-      official.client.with_header("idempotency-key", "once").call(method, path, body).status()
+      official.with_key("once").client.call(method, path, body).status()
     })
 
     expect statuses.any(status => status < 300)
@@ -272,15 +272,14 @@ test "nor does calling or grading the longest combination" {
     program = rink.add_program()
 
     before = stored_size()
-    caller = rink.caller.client.with_header("idempotency-key", "once")
+    caller = rink.caller.with_key("once").client
     added = caller.post("{program}/elements", code_json("{variant}+{variant}+{variant}"))
     expect stored_size() - before < 4_096
 
     element = "{program}/elements/{added.text_at("id")}"
     rink.grade(element, [-5; 14])
     sealed = stored_size()
-    judge = rink.judges[14].client.with_header("idempotency-key", "once")
-    expect judge.put("{element}/grade", `{"grade":-5}`).json_at("points") == "2000.00"
+    expect rink.judges[14].with_key("once").grade(element, -5).json_at("points") == "2000.00"
     expect stored_size() - sealed < 4_096
   })
 }

@@ -14,8 +14,7 @@ expect average_of([1, 0, 0, 0, 0, 0, 0, 0]) == 0.13
 expect average_of([-1, 0, 0, 0, 0, 0, 0, 0]) == -0.13
 
 fn expect_all_read(rink: Rink, figures: Str) {
-  expect rink.figures(organizer()) == figures
-  for official in rink.judges + [rink.caller] { expect rink.figures(official.client) == figures }
+  for reader in rink.readers() { expect rink.figures(reader) == figures }
 }
 
 test "each judge's figures follow their own grades, through reviews and replacements"

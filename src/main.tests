@@ -144,8 +144,7 @@ fn set_up_competition(name: Str) -> Customer {
   (jump, spin) = (rink.confirm(program, "3A"), rink.confirm(program, "CSp"))
   rink.grade(jump, [1, 2, 3, 4])
   rink.grade(spin, [1, 2])
-  expect rink.open_review(jump).status() == 200
-  expect rink.close_review(jump, "2A").status() == 200
+  rink.rename(jump, "2A")
   expect rink.open_review(rink.confirm(program, "3A<+2A")).status() == 200
   expect rink.open_review(spin).status() == 200
   rink.finish(program)

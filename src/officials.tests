@@ -156,9 +156,7 @@ test "whichever route's reply is lost, the token that was sent can still be rene
     expect rink.replace(each(rink.caller, rink.judges[0]), newcomer).status() == 200
 
     var official = if each(true, false) { newcomer.renew() } else { newcomer }
-    if each(true, false) {
-      official.client = official.client.with_header("idempotency-key", "same")
-    }
+    if each(true, false) { official = official.with_key("same") }
 
     for sample in rink.official_requests(program, jump) {
       _ = official.client.call(sample.method, sample.path, sample.body)
@@ -186,8 +184,7 @@ test "confirming with a current token changes nothing, and its key doesn't stop 
     ann = add_official("Ann")
     pending = ann.ask_for_token()
     for (sender, status_of_old) in [(ann, 200), (pending, 401)] {
-      client = sender.client.with_header("idempotency-key", "confirm")
-      expect client.post("/me/token/confirm", "").status() == 204
+      expect sender.with_key("confirm").confirm_token().status() == 204
       expect ann.client.get("/competitions").status() == status_of_old
     }
 
@@ -256,12 +253,11 @@ test "a write that began with a first token isn't shown the reply to a grade giv
   with_server(() => {
     ann = invite("Ann")
     rink = rink_with(add_official("Tess"), [ann, add_official("Bo"), add_official("Cy")])
-    path = "{rink.confirm(rink.add_program(), "3A")}/grade"
-    spy = Person { ..ann, client: ann.client.with_header("idempotency-key", "1") }
-    guess = hold(spy, Sample { method: "PUT", path, body: `{"grade":4}` })
+    jump = rink.confirm(rink.add_program(), "3A")
+    grading = Sample { method: "PUT", path: "{jump}/grade", body: `{"grade":4}` }
+    guess = hold(ann.with_key("1"), grading)
 
-    renewed = ann.renew().client.with_header("idempotency-key", "1")
-    expect renewed.put(path, `{"grade":4}`).status() == 200
+    expect ann.renew().with_key("1").grade(jump, 4).status() == 200
     expect refusal(guess.release()) == "401 token_revoked"
   })
 }

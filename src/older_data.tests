@@ -3,7 +3,7 @@
 // swapped his token. The zeros that padded the journal's end are cut off.
 import server/scenarios { kill, start }
 import ./rink {
-  code_json, organizer, Person, refusal, Rink, signed_in, total, values_json, with_data,
+  code_json, column, organizer, Person, refusal, Rink, signed_in, total, values_json, with_data,
 }
 
 const store_files: [(Str, [u8])] = embed "../test/older_data/"
@@ -97,7 +97,7 @@ test "grades in older data count toward the judges' figures" with scenarios {
 
 test "a retry of a write that the older server accepted gets its first reply" with scenarios {
   with_data(before_combinations, now: written_at + 1h, () => {
-    tess = older_rink().caller.client.with_header("idempotency-key", "fourth")
+    tess = older_rink().caller.with_key("fourth").client
     reply = tess.post("{mia}/elements", code_json("3Lz<"))
     expect reply.status() == 201 and reply.text_at("id") == "0664674c1e50009762dadbdd1129b122"
     expect reply.json_at("points") == "null" and total(mia) == "31.08"
@@ -150,22 +150,17 @@ test "an element that's unsealed in older data is graded as the code that it has
     with scenarios {
   with_data(before_graded_as, () => {
     rink = older_cup()
-    expect graded_as(cup_mia) == [`"3Lz"`, `"3Lz"`, `"3Lz+3T"`, `"3Lz<"`]
-    expect graded_as(cup_noor) == [`"2T"`, "null"]
+    expect column(cup_mia, "graded_as") == `"3Lz" "3Lz" "3Lz+3T" "3Lz<"`
+    expect column(cup_noor, "graded_as") == `"2T" null`
 
     rink.rename(element_at(cup_mia, 3), "2T")
     expect rink.close_review(element_at(cup_noor, 0), "3Lz").status() == 200
     expect rink.judges[2].grade(element_at(cup_noor, 1), 0).status() == 200
     kill()
     start([])
-    expect graded_as(cup_mia) == [`"3Lz"`, `"3Lz"`, `"3Lz+3T"`, `"3Lz<"`]
-    expect graded_as(cup_noor) == [`"2T"`, `"3T"`]
+    expect column(cup_mia, "graded_as") == `"3Lz" "3Lz" "3Lz+3T" "3Lz<"`
+    expect column(cup_noor, "graded_as") == `"2T" "3T"`
   })
-}
-
-fn graded_as(path: Str) -> List<Text> {
-  sheet = organizer().get(path)
-  List.filled_by(sheet.int_at("elements.size"), at => sheet.json_at("elements.{at}.graded_as"))
 }
 
 test "an older marked jump can be made a variant once its elements are renamed" with scenarios {

@@ -164,8 +164,7 @@ test "renaming an early jump changes whether a later one scores" {
     expect total(program) == "13.23"
 
     // And back again, which takes the later jump's points away.
-    expect rink.open_review(first).status() == 200
-    expect rink.close_review(first, "3A").status() == 200
+    rink.rename(first, "3A")
     expect total(program) == "8.80"
   })
 }
@@ -252,16 +251,14 @@ test "a struck element neither holds the total nor counts toward a cap" {
     (mistake, jump) = (rink.confirm(program, "3A"), rink.confirm(program, "3A"))
     rink.grade(jump, [0, 0, 0])
     rink.finish(program)
-    expect rink.open_review(mistake).status() == 200
-    expect rink.caller.client.delete(mistake).status() == 204
+    rink.review_and_strike(mistake)
     expect total(program) == "8.00"
     expect rink.judges[0].grade(mistake, 1).status() == 404
 
     // The other jump still uses the values, until it's renamed.
     corrected = values_json(:jump, 9, 0.8)
     expect rink.set_values("3A", corrected).status() == 409
-    expect rink.open_review(jump).status() == 200
-    expect rink.close_review(jump, "2A").status() == 200
+    rink.rename(jump, "2A")
     expect rink.set_values("3A", corrected).status() == 200
   })
 }
@@ -302,7 +299,7 @@ test "a struck element keeps its last code, has no routes, and doesn't use its v
     program = rink.add_program()
     jump = rink.confirm(program, "3A")
     rink.grade(jump, [1, 2, 5])
-    expect rink.open_review(jump).status() == 200 and rink.close_review(jump, "2A").status() == 200
+    rink.rename(jump, "2A")
     rink.review_and_strike(jump)
 
     expect rink.judges[0].grade(jump, 1).status() == 404
@@ -326,7 +323,7 @@ test "a struck element counts toward the limit of 50 only if it was unsealed" {
     expect refusal(another.send()) == "409 too_many_elements"
 
     rink.review_and_strike(jumps[1])
-    for reader in [organizer(), rink.caller.client] + rink.judges.map(judge => judge.client) {
+    for reader in rink.readers() {
       sheet = reader.get(program)
       expect sheet.int_at("struck.size") == 1 and jumps[0].ends_with(sheet.text_at("struck.0.id"))
     }
@@ -342,7 +339,7 @@ test "a retry of finishing shows the sheet as it stands" {
     program = rink.add_program()
     jump = rink.confirm(program, "3A")
     rink.grade(jump, [0, 0, 0])
-    caller = rink.caller.client.with_header("idempotency-key", "finish")
+    caller = rink.caller.with_key("finish").client
     expect caller.post("{program}/finish", "").json_at("total") == "8.00"
     expect rink.open_review(jump).status() == 200
     expect caller.post("{program}/finish", "").json_at("held_by") == `["under_review"]`

@@ -33,6 +33,11 @@ pub fn organizer() -> TestClient { signed_in("organizer", organizer_token) }
 
 pub data Person { id: Text, client: TestClient }
 
+// Returns the same person, who now sends this idempotency key with every request.
+pub fn Person.with_key(self, key: Str) -> Person {
+  Person { id: @id, client: @client.with_header("idempotency-key", key) }
+}
+
 // An official who has only their first token.
 pub fn invite(name: Str) -> Person {
   reply = organizer().post("/officials", json.object().put("name", name).finish())
@@ -191,6 +196,14 @@ pub fn Rink.readers(self) -> List<TestClient> {
 
 // The total as JSON, which is "null" while it's held.
 pub fn total(program: Str) -> Text { organizer().get(program).json_at("total") }
+
+// One field of every line, as JSON, as in "11.28 6.34".
+pub fn column(program: Str, field: Str) -> Text {
+  sheet = organizer().get(program)
+  List
+    .filled_by(sheet.int_at("elements.size"), at => sheet.json_at("elements.{at}.{field}"))
+    .join(" ")
+}
 
 // Each judge's `grades_given` and `average_grade`, as in "2 0.50, 0 null, 2 -1.00".
 pub fn Rink.figures(self, reader: TestClient) -> Text {
