@@ -1,8 +1,8 @@
 import json
 import server/scenarios
 import ./rink {
-  add_official, code_json, open_rink, organizer, Person, post_competition, refusal, rink_with,
-  total, with_server,
+  add_official, code_json, lutz_codes, open_rink, organizer, Person, post_competition, refusal,
+  Rink, rink_with, total, with_server,
 }
 
 with scenarios
@@ -28,6 +28,37 @@ test "a substitute grades whatever is still sealed, and unsealed grades stand" {
     expect substitute.grade(begun, -1).json_at("points") == "2.20"
     expect total(program) == "11.80"
     expect organizer().get(program).text_at("elements.0.grades.0.judge") == absent.id
+  })
+}
+
+test "a revoked judge's grades count until they're replaced, and the sealed ones then go" {
+  with_server(() => {
+    (rink, dee) = (open_rink(codes: lutz_codes), add_official("Dee"))
+    [ann, bo, cy] = rink.judges else panic("there are three")
+    (mia, elements) = rink.skate(["3Lz", "3T", "2T"], [])
+    [lutz, toe, double] = elements else panic("there are three")
+    expect ann.grade(lutz, 2).status() == 200 and ann.grade(double, 5).status() == 200
+
+    expect organizer().delete("/officials/{ann.id}/token").status() == 204
+    listed = organizer().get("/officials")
+    expect listed.text_at("items.1.id") == ann.id
+    expect listed.json_at("items.1.is_revoked") == "true"
+    expect listed.json_at("items.1.is_renewed") == "true"
+
+    for element in [lutz, toe] {
+      expect bo.grade(element, 1).status() == 200 and cy.grade(element, 5).status() == 200
+    }
+
+    sheet = organizer().get(mia)
+    expect sheet.text_at("elements.0.grades.0.judge") == ann.id
+    expect sheet.int_at("elements.0.grades.0.grade") == 2
+    expect sheet.json_at("elements.0.points") == "7.08"
+    expect sheet.json_at("elements.1.waiting_for") == json.encode([ann.id])
+
+    expect rink.replace(ann, dee).int_at("grades_withdrawn") == 1
+    expect dee.grade(toe, -5).status() == 200
+    for judge in [dee, bo, cy] { expect judge.grade(double, 0).status() == 200 }
+    expect total(mia) == "13.00"
   })
 }
 
@@ -79,6 +110,21 @@ test "nobody gets two roles by a replacement" {
 
     expect organizer().delete("/officials/{spare.id}/token").status() == 204
     expect refusal(rink.replace(rink.judges[0], spare)) == "409 revoked_official"
+  })
+}
+
+test "a replacement checks the competition, then the absent official, then the substitute" {
+  with_server(() => {
+    (rink, dee) = (open_rink(codes: lutz_codes), add_official("Dee"))
+    [ann, bo, _] = rink.judges else panic("there are three")
+    unknown = Person { ..dee, id: "nobody" }
+    expect Rink { ..rink, path: "/competitions/none" }.replace(dee, unknown).status() == 404
+    expect refusal(rink.replace(dee, unknown)) == "409 not_assigned"
+    expect refusal(rink.replace(ann, unknown)) == "400 unknown_official"
+    expect refusal(rink.replace(ann, ann)) == "409 already_assigned"
+
+    expect organizer().delete("/officials/{bo.id}/token").status() == 204
+    expect refusal(rink.replace(ann, bo)) == "409 revoked_official"
   })
 }
 

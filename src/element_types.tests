@@ -1,8 +1,29 @@
-// Scenes for which codes a jump may be given.
+// Scenes for a competition's values, and for which codes a jump may be given.
 import server/scenarios { stored_rows }
 import ./rink { lutz_codes, open_rink, organizer, refusal, total, values_json, with_server }
 
 with scenarios
+
+test "a base value is from 0 to 1,000, and a grade's points are within 1,000 of zero" {
+  with_server(() => {
+    rink = open_rink(codes: lutz_codes)
+    widest = values_json(:spin, 1_000, 200)
+    expect rink.set_values("CSp", values_json(:spin, 0, 200)).status() == 200
+    expect rink.set_values("CSp", widest).status() == 200
+
+    expect rink.set_values("CSp", values_json(:spin, 1_000.01, 200)).status() == 400
+    expect rink.set_values("CSp", widest.replace("[-1000.00,", "[-1000.01,")).status() == 400
+    expect rink.set_values("CSp", widest.replace(",1000.00]", ",1000.01]")).status() == 400
+  })
+}
+
+test "values with a misspelled field are refused" {
+  with_server(() => {
+    rink = open_rink(codes: lutz_codes)
+    misspelled = values_json(:jump, 4.2, 0.42, cap: 2).replace(`"cap"`, `"caps"`)
+    expect refusal(rink.set_values("3T", misspelled)) == "400 unknown_name"
+  })
+}
 
 test "a combination can't be entered as a jump, so its jumps count toward their caps" {
   with_server(() => {

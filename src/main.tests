@@ -1,11 +1,28 @@
 import server/access_test { Customer }
 import server/request_search
-import server/scenarios { anonymous, kill, start }
+import server/scenarios { anonymous, kill, main_host, run_command, start }
 import ./rink {
   add_official, open_rink, organizer, post_competition, refusal, signed_in, values_json,
   with_server,
 }
 import ./scoring { Kind }
+
+fn has_data_folder() -> Bool { main_host().edit_disk(disk => disk.is_folder("new-data")) }
+
+test "the server doesn't start, or make its data folder, without an organizer's token of 16 bytes"
+    with scenarios {
+  scenarios.run(main, autostart: false, settings: ["DATA=new-data"], () => {
+    for setting in ["", "ORGANIZER_TOKEN={"x".repeat(15)}"] {
+      ended = run_command(setting)
+      expect ended.exit_code == 2 and ended.stderr.contains("ORGANIZER_TOKEN")
+      expect not has_data_folder()
+    }
+
+    token = "x".repeat(16)
+    start(["ORGANIZER_TOKEN={token}"])
+    expect signed_in("organizer", token).get("/officials").status() == 200 and has_data_folder()
+  })
+}
 
 test "only the organizer adds officials, whose tokens outlast a crash" with scenarios {
   with_server(() => {

@@ -1,3 +1,4 @@
+import json
 import server/scenarios { kill, start }
 import server/two_worlds
 import ./rink {
@@ -68,6 +69,51 @@ test "a program has at most 50 elements" {
     for _ in 0..50 { _ = rink.confirm(program, "CSp") }
     reply = rink.caller.client.post("{program}/elements", code_json("CSp"))
     expect refusal(reply) == "409 too_many_elements"
+  })
+}
+
+test "a call checks the role, then the element, then the code, and then the program's own rules" {
+  with_server(() => {
+    rink = open_rink(codes: lutz_codes)
+    (tess, ann, program) = (rink.caller.client, rink.judges[0].client, rink.add_program())
+    elements = List.filled_by(50, _ => rink.confirm(program, "2T"))
+    path = "{program}/elements"
+    expect refusal(tess.post(path, `{"code":"5A","position":99}`)) == "400 unknown_code"
+    expect refusal(tess.post(path, `{"code":"2T","position":99}`)) == "409 too_many_elements"
+    expect refusal(ann.post(path, code_json("5A"))) == "403 not_allowed"
+
+    missing = "{path}/none"
+    expect refusal(rink.close_review(elements[0], "5A")) == "400 unknown_code"
+    expect rink.close_review(missing, "5A").status() == 404
+    expect tess.delete(missing).status() == 404 and ann.delete(missing).status() == 403
+  })
+}
+
+test "a skater's name has at most 200 characters, however many bytes they take" {
+  with_server(() => {
+    rink = open_rink(codes: lutz_codes)
+    for (length, status) in [(200, 201), (201, 400)] {
+      body = json.object().put("skater", "é".repeat(length)).finish()
+      expect organizer().post("{rink.path}/programs", body).status() == status
+    }
+  })
+}
+
+test "a call with a misspelled field is refused" {
+  with_server(() => {
+    rink = open_rink(codes: lutz_codes)
+    reply = rink.caller.client.post("{rink.add_program()}/elements", `{"code":"2T","postion":1}`)
+    expect refusal(reply) == "400 unknown_name"
+  })
+}
+
+test "an idempotency key can't be used again for another call" {
+  with_server(() => {
+    rink = open_rink(codes: lutz_codes)
+    (tess, program) = (rink.caller.with_key("once").client, rink.add_program())
+    expect tess.post("{program}/elements", code_json("2T")).status() == 201
+    expect refusal(tess.post("{program}/elements", code_json("3T"))) == "409 key_reused"
+    expect organizer().get(program).int_at("elements.size") == 1
   })
 }
 
@@ -241,6 +287,16 @@ test "only the caller reviews, and a call changes only in a review" {
 
     expect refusal(rink.close_review(jump, "5A")) == "400 unknown_code"
     expect rink.judges[0].grade(jump, 1).json_at("is_under_review") == "true"
+  })
+}
+
+test "a review that's opened twice is closed once" {
+  with_server(() => {
+    rink = open_rink(codes: lutz_codes)
+    (mia, elements) = rink.skate(["3Lz"], [5, 5, 5])
+    for _ in 0..2 { expect rink.open_review(elements[0]).status() == 200 }
+    expect rink.close_review(elements[0], "3Lz").status() == 200 and total(mia) == "8.85"
+    expect refusal(rink.close_review(elements[0], "3Lz")) == "409 not_under_review"
   })
 }
 

@@ -1,0 +1,32 @@
+// Scenes for the routes that list rows.
+import server/scenarios { Reply }
+import ./rink { lutz_codes, open_rink, with_server }
+
+with scenarios
+
+// One field of each item on a page, as in "Mia Noor".
+fn items(page: Reply, field: Str) -> Text {
+  List.filled_by(page.int_at("items.size"), at => page.text_at("items.{at}.{field}")).join(" ")
+}
+
+test "programs and values come in pages of 1 to 200" {
+  with_server(() => {
+    rink = open_rink(codes: lutz_codes)
+    ann = rink.judges[0].client
+    for skater in ["Mia", "Noor", "Ada"] { _ = rink.add_program(skater) }
+
+    for (path, field, first_two, last) in [
+      ("{rink.path}/programs", "skater", "Mia Noor", "Ada"),
+      ("{rink.path}/element-types", "code", "2T 3Lz", "3T"),
+    ] {
+      first = ann.get("{path}?limit=2")
+      expect items(first, field) == first_two
+      second = ann.get("{path}?limit=2&from={first.text_at("next")}")
+      expect items(second, field) == last and second.json_at("next") == "null"
+
+      for (limit, status) in [(200, 200), (0, 400), (201, 400)] {
+        expect ann.get("{path}?limit={limit}").status() == status
+      }
+    }
+  })
+}
