@@ -225,7 +225,7 @@ and that competition's caller and judges.
   panics.
 - To them, whoever signs in as a judge is that judge, even an organizer who has kept the judge's first
   token, or renewed it. It's only tested that a token stops working once it's replaced or revoked.
-- They show that routes pass the rules in src/state.stet. That those rules refuse a bad change is
+- They show that routes pass the rules in src/state_rules.stet. That those rules refuse a bad change is
   tested, by making such changes.
 - The caps see a combination's jumps only if its code has no values of its own. If `3Lz+3T` is a jump
   in older data, or is entered as a spin or other element, the caps on `3Lz` and `3T` neither count it

@@ -1,4 +1,6 @@
-// The stored data, and the rules that every change to it follows.
+// The stored data. The rules that every change to it follows are in state_rules.stet.
+part state_rules
+
 import error
 import server/saved_state { Tx }
 import server/store
@@ -22,19 +24,6 @@ pub data Official {
   token_hash: Text?,
   is_renewed: Bool = false,
   pending_hash: Text? = none,
-}
-
-// Whether an official may turn their own row into this, by asking for a token or confirming it.
-fn Official.may_follow(self, earlier: Official) -> Bool {
-  asked = Official { ..earlier, pending_hash: @pending_hash }
-  confirmed = Official {
-    ..earlier,
-    token_hash: earlier.pending_hash,
-    is_renewed: true,
-    pending_hash: none,
-  }
-
-  earlier.token_hash is not none and (self == asked or self == confirmed)
 }
 
 // `token_hash` finds an official by their current token or their pending one.
@@ -171,14 +160,6 @@ pub proof fn State.attempts_share_a_cap(self, id: Text, jump: Text) {
   }
 }
 
-// Whether `rule` holds of each program that was edited, as it was and as it is.
-fn State.all_edits(self, before: State, rule: fn(Program, Program) -> Bool) -> Bool {
-  @programs.all_changes(before.programs, (_, was, now) => match (was, now) {
-    (some(earlier), some(program)) => rule(earlier, program)
-    _ => true
-  })
-}
-
 pub State is saved_state.Stored {
   // Stops a change whose token stopped working after its request began. Reads have `User.reading`.
   // Sign-in lets a pending token reach only the route that confirms it.
@@ -192,157 +173,15 @@ pub State is saved_state.Stored {
 
   // This runs after every change, whichever route made it. If a rule is broken, nothing is saved.
   fn rules(before: State, after: State, edit tx: Tx) {
-    State { officials, competitions, element_types, programs } = after
-    is_organizer = tx.role == organizer_role
+    guard_officials(before, after, edit tx)
+    guard_competitions(before, after, edit tx)
+    guard_values(before, after, edit tx)
+    guard_programs(before, after, edit tx)
+    guard_elements(before, after, edit tx)
 
-    // If the organizer could issue a second token, they could sign in as a judge at any time.
-    own_token = officials.all_changes(before.officials, (id, was, now) => match (was, now) {
-      (_, none) => false
-      (none, some(official)) =>
-        is_organizer and not official.is_renewed and official.pending_hash is none
-      (some(earlier), some(official)) => if official.token_hash is none {
-        is_organizer and official == Official { ..earlier, token_hash: none, pending_hash: none }
-      } else {
-        id == tx.user_id and official.may_follow(earlier)
-      }
-    })
-
-    kept_own_token = tx.keeps_rule(
-      "the organizer adds and revokes officials, who renew their own tokens",
-      own_token,
-    )
-    proved require kept_own_token
-
-    // The rules below let the organizer add programs and replace judges, but not call or grade.
-    by_renewed = is_organizer
-      or before.has_renewed(tx.user_id)
-      or programs.all_changes(before.programs, (_, _, _) => false)
-    kept_by_renewed = tx.keeps_rule("an official's first token changes no program", by_renewed)
-    proved require kept_by_renewed
-
-    by_organizer = competitions.all_changes(before.competitions, (_, _, _) => is_organizer)
-    kept_by_organizer =
-      tx.keeps_rule("only the organizer assigns a competition's officials", by_organizer)
-    proved require kept_by_organizer
-
-    same_size = competitions.all_changes(before.competitions, (_, was, now) => match (was, now) {
-      (some(earlier), some(competition)) => competition.judges.size == earlier.judges.size
-      _ => true
-    })
-
-    kept_same_size = tx.keeps_rule("a panel's size doesn't change", same_size)
-    proved require kept_same_size
-
-    set_by_organizer = element_types.all_changes(before.element_types, (_, _, _) => is_organizer)
-    kept_set_by_organizer = tx.keeps_rule("only the organizer supplies values", set_by_organizer)
-    proved require kept_set_by_organizer
-
-    only_unused = element_types.all_changes(before.element_types, (key, was, now) => {
-      was == now or programs.count_by(it => it.code, key) == 0
-    })
-
-    kept_only_unused = tx.keeps_rule("values don't change while an element uses them", only_unused)
-    proved require kept_only_unused
-
-    // Either end can break this: the variant's row, or that of the jump that it names.
-    names_a_jump = element_types.all_changes(before.element_types, (key, _, now) => {
-      (now?.counts_as is not some(jump)
-          or element_types.get((key.0, jump))?.is_plain_jump() == true)
-        and (now?.is_plain_jump() == true or element_types.count_by(it => it.counts_as, key) == 0)
-    })
-
-    kept_names_a_jump =
-      tx.keeps_rule("a variant counts as a jump that isn't a variant", names_a_jump)
-    proved require kept_names_a_jump
-
-    // Older data may have such jumps, which can stay as they are.
-    within_caps = element_types.all_changes(before.element_types, (key, was, now) => {
-      was == now
-        or now is not some(values)
-        or not values.hides_combination(key.1) and not values.hides_variant(key.1)
-    })
-
-    kept_within_caps =
-      tx.keeps_rule("no jump is entered with a code that escapes a cap", within_caps)
-    proved require kept_within_caps
-
-    // Each pass over the programs' changes reads their rows again, so related rules share one.
-    called_by_caller = programs.all_changes(before.programs, (_, was, now) => match (was, now) {
-      (_, none) => false
-      (none, some(program)) => is_organizer
-        and program.elements.is_empty()
-        and program.struck.is_empty()
-        and not program.is_finished
-      (some(earlier), some(program)) => program.has_same_calls(earlier)
-        or competitions.get(earlier.competition)?.caller == tx.user_id
-    })
-
-    kept_called_by_caller =
-      tx.keeps_rule("the organizer adds a program, and only the caller calls it", called_by_caller)
-    proved require kept_called_by_caller
-
-    stays_settled = after.all_edits(before, (earlier, program) => {
-      program.skater == earlier.skater
-        and program.competition == earlier.competition
-        and program.keeps_settled_calls(earlier)
-    })
-
-    kept_stays_settled = tx.keeps_rule(
-      "a program keeps its skater and competition, and only a review renames or strikes an element",
-      stays_settled,
-    )
-    proved require kept_stays_settled
-
-    // A program is added with no elements, and a grade or a replacement changes no call.
-    as_skated = after.all_edits(before, (earlier, program) => {
-      program.has_same_calls(earlier)
-        or program.has_distinct_ids()
-          and program.keeps_order(earlier)
-          and after.has_supplied_values(program)
-    })
-
-    tx.guard_rule(
-      "each element is listed once, in the order skated, with its code's values",
-      as_skated,
-    )
-
-    grades_kept = after.all_edits(before, (earlier, program) => {
-      program.grades_may_follow(earlier, tx.user_id)
-        and program.keeps_unsealed(earlier)
-        and program.keeps_graded_as(earlier)
-    })
-
-    tx.guard_rule(
-      "only its author changes a sealed grade, and an unsealed one stays for good, with its code",
-      grades_kept,
-    )
-
-    // `has_current_panel` looks only at the elements that are still sealed after the change.
-    whole_panel = programs.all_changes(before.programs, (_, was, now) => match (was, now) {
-      (some(earlier), some(program)) =>
-        after.has_current_panel(program) and program.unseals_in_full(earlier)
-      (none, some(program)) => after.has_current_panel(program)
-      (_, none) => true
-    })
-
-    panel_passed_on = competitions.all_changes(before.competitions, (id, _, _) => {
-      programs
-        .all_with_key(it => it.competition, id)
-        .values()
-        .all(program => after.has_current_panel(program))
-    })
-
-    tx.guard_rule(
-      "a sealed element waits for the competition's whole panel",
-      whole_panel and panel_passed_on,
-    )
-
-    // The guards that are left are proved too, given that the change starts from a valid state.
+    // The proofs in `guard_elements` start from a valid state, so every change has to leave one.
     if not tx.skips_proof {
       proved require if before.is_valid() { after.is_valid() }
-      proved require if before.is_valid() { as_skated }
-      proved require if before.is_valid() { grades_kept }
-      proved require if before.is_valid() { whole_panel and panel_passed_on }
     }
   }
 }
