@@ -2,6 +2,22 @@
 import server/private_rows { Reader }
 import ./program { Program }
 import ./scoring { Grade }
+import ./state { State }
+
+// The judge's grades in all of a competition's programs, which are too large to copy.
+pub fn grades_by(state: State, competition: Str, judge: Str, reader: Reader) -> List<Grade> {
+  // They come from each of its programs once, and from no other.
+  spec ids = state.program_ids(competition)
+  claim result == ids.flat_map(id => match state.programs.row(id) {
+    some(program) => grades_in(program, judge, reader)
+    none => []
+  })
+
+  state.program_ids(competition).flat_map(id => {
+    state.programs.read(id, program => grades_in(program, judge, reader))
+      else panic("the index has just listed it")
+  })
+}
 
 // The judge's grades in one program, as far as the reader may see them. An average that counted
 // someone else's sealed grade would give it away.

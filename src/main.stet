@@ -13,6 +13,7 @@ import ./competitions
 import ./element_types
 import ./officials
 import ./programs
+import ./replacements
 import ./secrecy
 import ./state { database, organizer_role }
 
@@ -23,6 +24,7 @@ claim never uses private_rows.read_as except [access.enter]
 fn add_routes(edit router: http.Router<Text>) {
   officials.add_routes(edit router)
   competitions.add_routes(edit router)
+  replacements.add_routes(edit router)
   element_types.add_routes(edit router)
   programs.add_routes(edit router)
   router.health("/healthz", () => true)

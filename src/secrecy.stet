@@ -2,8 +2,7 @@
 import error
 import server/http { SignedIn }
 import server/private_rows { Reader }
-import ./competitions { grades_by, program_ids }
-import ./figures { grades_in }
+import ./figures { grades_by, grades_in }
 import ./program { Element, Program }
 import ./programs { read_sheet }
 import ./scoring { Grade }
@@ -152,11 +151,7 @@ pub proof fn sealed_grades_change_no_figures(
 
   claim grades_by(one, competition, judge, reader) == grades_by(other, competition, judge, reader)
 
-  same_members_sorted(
-    program_ids(one, competition),
-    program_ids(other, competition),
-    (a, b) => a < b,
-  )
+  same_members_sorted(one.program_ids(competition), other.program_ids(competition), (a, b) => a < b)
   prove every id: Text {
     if one.programs.row(id) is some(this) and other.programs.row(id) is some(that) {
       grades_in(this, judge, reader) == grades_in(that, judge, reader)

@@ -113,6 +113,18 @@ pub fn State.has_renewed(self, id: Str) -> Bool {
   @officials.get(id) is some(official) and official.is_renewed
 }
 
+pub fn State.program_ids(self, competition: Str) -> List<Text> {
+  claim every id: Text {
+    result.has(id) == (@programs.row(id)?.competition == competition)
+  }
+
+  claim every i in 0..result.size {
+    every j in 0..i { result[j] < result[i] }
+  }
+
+  @programs.all_with_key(it => it.competition, competition).keys()
+}
+
 fn State.has_current_panel(self, program: Program) -> Bool {
   @competitions.get(program.competition) is some(competition)
     and program.is_graded_by(competition.judges)
