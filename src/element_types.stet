@@ -5,6 +5,7 @@ import json { Json }
 import server/http { Request, Response, SignedIn, Staff }
 import server/verbs { Verbs }
 import ./access { User }
+import ./codes { check_entered_code }
 import ./paging { Listed, Wanted }
 import ./scoring { Code, Values }
 import ./state { database, State }
@@ -51,7 +52,7 @@ fn set_values(edit state: State, competition: Str, code: Code, values: Values) {
   // An older jump's code may no longer be allowed, but its values can still be sent unchanged.
   key = (Text(competition), Text(code))
   is_changed = state.element_types.get(key) != values
-  if is_changed { check_code(code, values) }
+  if is_changed { check_entered_code(code, values) }
 
   if values.counts_as is some(jump) {
     if jump == code or state.element_types.get((competition, jump))?.is_plain_jump() != true {
@@ -71,22 +72,6 @@ fn set_values(edit state: State, competition: Str, code: Code, values: Values) {
   }
 
   state.element_types.put(key, values)
-}
-
-fn check_code(code: Code, values: Values) {
-  if values.hides_combination(code) {
-    fail error.bad_request(
-      "Enter each jump by itself. Only a variant, with counts_as, may end in +REP or +COMBO.",
-      code: "bad_code",
-    )
-  }
-
-  if values.hides_variant(code) {
-    fail error.bad_request(
-      "A jump that's marked < or ! needs counts_as, to name the jump whose cap it counts toward.",
-      code: "bad_code",
-    )
-  }
 }
 
 fn list(

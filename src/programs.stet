@@ -8,7 +8,7 @@ import server/saved_state { Tx }
 import server/verbs { Verbs }
 import ./access { Action, User, Viewer }
 import ./ballot { Ballot }
-import ./call { Call, max_parts, Part }
+import ./codes { call_of }
 import ./paging { Listed, Wanted }
 import ./program { Element, Program }
 import ./scoring { Code, Grade }
@@ -84,50 +84,6 @@ pub fn read_sheet(state: State, user: SignedIn<Text>, id: Str) -> Sheet {
 
   (viewer, row) = access.open_program(state, User.reading(state, user), id, :read)
   sheet_of(id, row, viewer.reader)
-}
-
-fn part_for(state: State, competition: Str, code: Str) -> Part? {
-  claim if result is some(part) { part.code == code and state.supplies_part(competition, part) }
-  claim (result is not none)
-    == (Code.of(code) is not none and state.element_types.has((competition, code)))
-
-  values = try state.element_types.get((competition, code))
-  cap = match values.counts_as {
-    some(jump) =>
-      (state.element_types.get((competition, jump)) else panic("a variant's jump is stored")).cap
-    none => values.cap
-  }
-
-  Part { code: try Code.of(code), values, cap }
-}
-
-spec fn is_combination(state: State, competition: Str, code: Code) -> Bool {
-  pieces = code.split('+').list()
-  2 <= pieces.size <= 3 and every piece in pieces {
-    Code.of(piece) is not none and state.element_types.row((competition, piece))?.kind == :jump
-  }
-}
-
-// A code that has values of its own is never split. Any other has to be a combination.
-fn call_of(state: State, competition: Str, code: Code) -> Call {
-  claim if succeeds { result.code == code and state.supplies(competition, result) }
-  claim succeeds
-    == (state.element_types.has((competition, code)) or is_combination(state, competition, code))
-
-  if part_for(state, competition, code) is some(whole) { return Call.single(whole) }
-
-  parts = code.split('+').list().map(piece => {
-    part_for(state, competition, piece) else fail error.bad_request(
-      "The competition has no values for that code, or for a part of it.",
-      code: "unknown_code",
-    )
-  })
-
-  if parts.size > max_parts or not parts.all(part => part.is_jump()) {
-    fail error.bad_request("A combination is two or three jumps.", code: "bad_combination")
-  }
-
-  Call { code, parts }
 }
 
 data Confirmation is Json { code: Code, position: Int? }

@@ -1,5 +1,4 @@
-// The route that replaces an absent official, and hands a judge's sealed elements to the
-// substitute.
+// The route that replaces an absent official, and hands over a judge's sealed elements.
 import error
 import format
 import json { Json }

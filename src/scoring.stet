@@ -14,30 +14,6 @@ pub type Grade = Int where -5 <= it <= 5
 pub const min_panel = 3
 pub const max_panel = 15
 
-// The mean without one highest and one lowest value, to the nearest hundredth.
-pub fn trimmed_mean(values: [GradePoints]) -> Points {
-  require min_panel <= values.size <= max_panel
-
-  spec middle = values.sorted()[1..values.size - 1]
-  spec exact = middle.sum(value => value.units)
-  spec error = result.units * middle.size - exact
-  claim -middle.size <= 2 * error <= middle.size
-
-  // A mean that's halfway between two hundredths goes away from zero.
-  claim if 2 * error == middle.size { exact > 0 }
-  claim if 2 * error == -middle.size { exact < 0 }
-
-  // It's between the second lowest and the second highest, so no one judge can pull it outside
-  // what the others gave.
-  claim middle[0] <= result <= middle[middle.size - 1]
-
-  ordered = values.sorted()
-  kept = ordered[1..ordered.size - 1]
-  prove every value in kept { kept[0].units <= value.units <= kept[kept.size - 1].units }
-  proof sum_bounds(kept, value => value.units, kept[0].units, kept[kept.size - 1].units)
-  Points.units(kept.sum(value => value.units)).div(kept.size, :half_up)
-}
-
 // The points that each grade is worth, from -5 to +5. They can't fall as the grade rises, so the
 // highest and the lowest grade are also the highest and the lowest points.
 pub type Scale = List<GradePoints>
@@ -70,25 +46,28 @@ pub Values is Json
 // Only such a jump can have variants.
 pub fn Values.is_plain_jump(self) -> Bool { @kind is :jump and @counts_as is none }
 
-// A code that has values is never split, so a jump with such a code would hide the jumps that it
-// lists from their caps.
-pub fn Values.hides_combination(self, code: Str) -> Bool {
-  spec pieces = code.parts('+')
-  claim result
-    == (@kind is :jump
-      and pieces.size > 1
-      and not (@counts_as is not none
-        and pieces.size == 2
-        and (pieces[1] == "REP" or pieces[1] == "COMBO")))
+// The mean without one highest and one lowest value, to the nearest hundredth.
+pub fn trimmed_mean(values: [GradePoints]) -> Points {
+  require min_panel <= values.size <= max_panel
 
-  ending = code.cut('+').1 else return false
-  @kind is :jump and (@counts_as is none or ending != "REP" and ending != "COMBO")
-}
+  spec middle = values.sorted()[1..values.size - 1]
+  spec exact = middle.sum(value => value.units)
+  spec error = result.units * middle.size - exact
+  claim -middle.size <= 2 * error <= middle.size
 
-// Such a jump is a form of another, but wouldn't count toward its cap. Marks such as `q` and `e`
-// can't be told from other letters.
-pub fn Values.hides_variant(self, code: Str) -> Bool {
-  @is_plain_jump() and (code.has('<') or code.has('!'))
+  // A mean that's halfway between two hundredths goes away from zero.
+  claim if 2 * error == middle.size { exact > 0 }
+  claim if 2 * error == -middle.size { exact < 0 }
+
+  // It's between the second lowest and the second highest, so no one judge can pull it outside
+  // what the others gave.
+  claim middle[0] <= result <= middle[middle.size - 1]
+
+  ordered = values.sorted()
+  kept = ordered[1..ordered.size - 1]
+  prove every value in kept { kept[0].units <= value.units <= kept[kept.size - 1].units }
+  proof sum_bounds(kept, value => value.units, kept[0].units, kept[kept.size - 1].units)
+  Points.units(kept.sum(value => value.units)).div(kept.size, :half_up)
 }
 
 pub fn mean_of(scale: Scale, grades: [Grade]) -> Points {

@@ -5,6 +5,7 @@ import error
 import server/saved_state { Tx }
 import server/store
 import ./call { Call, Part }
+import ./codes { hides_combination, hides_variant }
 import ./panel { Panel }
 import ./program { Program }
 import ./results { has_one_cap }

@@ -93,7 +93,7 @@ fn guard_values(before: State, after: State, edit tx: Tx) {
   code_hides_nothing = element_types.all_changes(before.element_types, (key, was, now) => {
     was == now
       or now is not some(values)
-      or not values.hides_combination(key.1) and not values.hides_variant(key.1)
+      or not hides_combination(key.1, values) and not hides_variant(key.1, values)
   })
 
   kept_code_hides_nothing =
