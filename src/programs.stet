@@ -86,38 +86,51 @@ pub fn read_sheet(state: State, user: SignedIn<Text>, id: Str) -> Sheet {
   sheet_of(id, row, viewer.reader)
 }
 
+// Opens a program, if the user may do `action`, and saves it once `change` has edited it and made
+// the reply.
+fn change_program(
+  edit state: State,
+  user: User,
+  program_id: Str,
+  action: Action,
+  change: fn(edit Program, Viewer, State) -> Response fails error.Error,
+) -> Response {
+  (viewer, opened) = access.open_program(state, user, program_id, action)
+  var row = opened
+  reply = change(edit row, viewer, state)
+  state.programs.put(program_id, row)
+  reply
+}
+
 data Confirmation is Json { code: Code, position: Int? }
 
 fn confirm(user: SignedIn<Text>, request: Request, program: Str, sent: Confirmation) -> Response {
   database.write(request, user, (state, tx) => {
-    (viewer, opened) = access.open_program(state, User.writing(tx), program, :call)
-    var row = opened
-    id = tx.new_id()
-    call = call_of(state, viewer.competition_id, sent.code)
-    row.confirm(Element { id, call, ballot: Ballot(viewer.competition.judges) }, sent.position)
-    state.programs.put(program, row)
-    Created(line_of(row, row.index_of(id), viewer.reader)).respond()
+    change_program(edit state, User.writing(tx), program, :call, (row, viewer, current) => {
+      id = tx.new_id()
+      call = call_of(current, viewer.competition_id, sent.code)
+      row.confirm(Element { id, call, ballot: Ballot(viewer.competition.judges) }, sent.position)
+      Created(line_of(row, row.index_of(id), viewer.reader)).respond()
+    })
   })
 }
 
 // Finishing twice does no harm, and a key would keep a copy of the whole sheet for a day.
 fn finish(user: SignedIn<Text>, request: Request, program: Str) -> Response {
   database.write(request, rules.caller(user).ignore_idempotency_key(), (state, tx) => {
-    (viewer, opened) = access.open_program(state, User.writing(tx), program, :call)
-    var row = opened
-    row.finish()
-    state.programs.put(program, row)
-    http.json_of(200, sheet_of(program, row, viewer.reader))
+    change_program(edit state, User.writing(tx), program, :call, (row, viewer, _) => {
+      row.finish()
+      http.json_of(200, sheet_of(program, row, viewer.reader))
+    })
   })
 }
 
 fn unfinish(user: SignedIn<Text>, request: Request, program: Str) -> Response {
   database.write(request, user, (state, tx) => {
-    (_, opened) = access.open_program(state, User.writing(tx), program, :call)
-    var row = opened
-    row.unfinish()
-    state.programs.put(program, row)
-    http.empty(204)
+    change_program(edit state, User.writing(tx), program, :call, (row, _, _) => {
+      row.unfinish()
+      http.empty(204)
+    })
   })
 }
 
@@ -130,14 +143,13 @@ fn change_element(
   action: Action,
   change: fn(edit Element, Viewer, State) fails error.Error,
 ) -> Response {
-  (viewer, opened) = access.open_program(state, User.writing(tx), program_id, action)
-  var row = opened
-  at = row.index_of(element_id)
-  spec earlier = row
-  change(edit row.elements[at], viewer, state)
-  proof row.edits_one(earlier, at, tx.user_id)
-  state.programs.put(program_id, row)
-  http.json_of(200, line_of(row, at, viewer.reader))
+  change_program(edit state, User.writing(tx), program_id, action, (row, viewer, current) => {
+    at = row.index_of(element_id)
+    spec earlier = row
+    change(edit row.elements[at], viewer, current)
+    proof row.edits_one(earlier, at, tx.user_id)
+    http.json_of(200, line_of(row, at, viewer.reader))
+  })
 }
 
 data NewGrade is Json { grade: Grade }
@@ -183,10 +195,9 @@ fn close_review(
 
 fn strike(user: SignedIn<Text>, request: Request, program: Str, element: Str) -> Response {
   database.write(request, user, (state, tx) => {
-    (_, opened) = access.open_program(state, User.writing(tx), program, :call)
-    var row = opened
-    row.strike(element)
-    state.programs.put(program, row)
-    http.empty(204)
+    change_program(edit state, User.writing(tx), program, :call, (row, _, _) => {
+      row.strike(element)
+      http.empty(204)
+    })
   })
 }
