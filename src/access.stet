@@ -23,14 +23,14 @@ table may(role: Role, action: Action) -> Bool {
 pub check User { pub readonly id: Text, pub readonly role: Int }
 
 // Sign-in may have been long ago, so the token has to work in the very state that's being read.
-pub fn User.reading(state: State, caller: SignedIn<Text>) -> User {
-  claim if succeeds { result.id == caller.id and result.role == caller.role }
+pub fn User.reading(state: State, user: SignedIn<Text>) -> User {
+  claim if succeeds { result.id == user.id and result.role == user.role }
 
-  if not rules.caller(caller).is_key_valid(hash => state.has_token(caller.id, codec.hex(hash))) {
+  if not rules.caller(user).is_key_valid(hash => state.has_token(user.id, codec.hex(hash))) {
     fail error.new(401, code: "token_revoked")
   }
 
-  User { id: caller.id, role: caller.role }
+  User { id: user.id, role: user.role }
 }
 
 // A change goes by `tx`, as the stored rules do, so that they can be proved of it.

@@ -10,7 +10,7 @@ import server/saved_state { Tx }
 import server/verbs { Verbs }
 import ./access { User }
 import ./paging { Listed, Wanted }
-import ./state { database, Name, Official, organizer_role, State }
+import ./state { database, Name, Official, official_role, organizer_role, State }
 
 pub fn add_routes(edit router: http.Router<Text>) {
   router.write("POST /officials", add)
@@ -18,7 +18,8 @@ pub fn add_routes(edit router: http.Router<Text>) {
   router.write("DELETE /officials/:official/token", revoke_token)
   router.write("POST /me/token", issue_pending_token)
 
-  // This is the only route that a pending token can sign in to.
+  // This is the only route that a pending token can sign in to. `sign_in` gives such a user the
+  // kind "pending", and "_" is the library's word for everyone else, who has no kind.
   router.with(http.Options { caller_kinds: ["_", "pending"] }, group => {
     group.write("POST /me/token/confirm", confirm_token)
   })
@@ -36,7 +37,7 @@ pub fn sign_in(request: http.SignInRequest, organizer_token: keys.Key) -> auth.S
     hash = codec.hex(bytes)
     (id, official) = database.state().officials.find(it => it.token_hash, hash) else return :unknown
     is_pending = official.pending_hash == hash
-    :found(id, 0)
+    :found(id, official_role)
   })
 
   if is_pending { auth.restrict_to_routes_of_kind("pending", outcome) } else { outcome }
@@ -89,9 +90,9 @@ fn signed_in_official(state: State, tx: Tx) -> Official {
 
 // The first step of a renewal. A token is never stored, so a retry has to be given another, even if
 // it has the same idempotency key.
-fn issue_pending_token(caller: SignedIn<Text>, request: Request) -> Response {
+fn issue_pending_token(user: SignedIn<Text>, request: Request) -> Response {
   token = auth.new_token()
-  database.write(request, rules.caller(caller).ignore_idempotency_key(), (state, tx) => {
+  database.write(request, rules.caller(user).ignore_idempotency_key(), (state, tx) => {
     official = signed_in_official(state, tx)
     state.officials.put(tx.user_id, Official { ..official, pending_hash: codec.hex(token.hash) })
     http.empty(204).with_token("token", token)
@@ -100,8 +101,8 @@ fn issue_pending_token(caller: SignedIn<Text>, request: Request) -> Response {
 
 // The second step. Its answer depends on the token that's sent, which an idempotency key would
 // hide.
-fn confirm_token(caller: SignedIn<Text>, request: Request) -> Response {
-  sender = rules.caller(caller).ignore_idempotency_key()
+fn confirm_token(user: SignedIn<Text>, request: Request) -> Response {
+  sender = rules.caller(user).ignore_idempotency_key()
   database.write(request, sender, (state, tx) => {
     official = signed_in_official(state, tx)
     if official.pending_hash is some(pending)

@@ -88,12 +88,12 @@ pub fn Program.confirm(edit self, take element: Element, position: Int?) {
   claim @elements == if succeeds { before[..at] + [old element] + before[at..] } else { before }
   claim self == Program { ..old self, elements: @elements }
   claim if (old self).has_distinct_ids() and (old element).ballot.is_blank() {
-    @keeps_order_and_grades(old self)
+    @keeps_element_history(old self)
   }
 
   claim every judges: Panel {
-    if (old self).is_graded_by(judges) and (old element).ballot.judges() == judges {
-      @is_graded_by(judges)
+    if (old self).sealed_elements_wait_for(judges) and (old element).ballot.judges() == judges {
+      @sealed_elements_wait_for(judges)
     }
   }
 
@@ -126,7 +126,7 @@ pub fn Program.strike(edit self, element_id: Str) {
   }
 
   claim self == Program { ..old self, elements: @elements, struck: @struck }
-  claim if (old self).has_distinct_ids() { @keeps_order_and_grades(old self) }
+  claim if (old self).has_distinct_ids() { @keeps_element_history(old self) }
 
   at = @index_of(element_id)
   @elements[at].check_under_review()
@@ -136,14 +136,14 @@ pub fn Program.strike(edit self, element_id: Str) {
 
 pub fn Program.finish(edit self) {
   claim self == Program { ..old self, is_finished: true }
-  claim if (old self).has_distinct_ids() { @keeps_order_and_grades(old self) }
+  claim if (old self).has_distinct_ids() { @keeps_element_history(old self) }
 
   @is_finished = true
 }
 
 pub fn Program.unfinish(edit self) {
   claim self == Program { ..old self, is_finished: false }
-  claim if (old self).has_distinct_ids() { @keeps_order_and_grades(old self) }
+  claim if (old self).has_distinct_ids() { @keeps_element_history(old self) }
 
   @is_finished = false
 }
@@ -174,9 +174,11 @@ pub fn Program.replace_judge(edit self, absent: Str, substitute: Str) {
   claim @is_handed_over(old self, absent, substitute)
   claim @has_same_calls(old self)
   claim (old self).grade_count() - @grade_count() == (old self).sealed_grade_count(absent)
-  claim if (old self).has_distinct_ids() { @keeps_order_and_grades(old self) }
+  claim if (old self).has_distinct_ids() { @keeps_element_history(old self) }
   claim every judges: Panel {
-    if (old self).is_graded_by(judges) { @is_graded_by(substituted(judges, absent, substitute)) }
+    if (old self).sealed_elements_wait_for(judges) {
+      @sealed_elements_wait_for(substituted(judges, absent, substitute))
+    }
   }
 
   // allow(slow-guard): It looks at 15 seats at most.

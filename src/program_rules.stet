@@ -92,22 +92,26 @@ pub fn Program.unseals_in_full(self, earlier: Program) -> Bool {
 // unsealed.
 pub fn Program.keeps_graded_as(self, earlier: Program) -> Bool {
   @elements.all(element => {
-    element.is_graded_as(earlier.elements.first_where(was => was.id == element.id)?.graded_as())
+    element.graded_as_may_follow(
+      earlier.elements.first_where(was => was.id == element.id)?.graded_as()
+    )
   })
 }
 
-fn Element.is_graded_as(self, earlier: Code?) -> Bool {
+// `earlier` is what this element was graded as before the change.
+fn Element.graded_as_may_follow(self, earlier: Code?) -> Bool {
   if earlier is not none { return @graded_as() == earlier }
   @ballot.is_sealed() or @graded_as() == @call.code
 }
 
 // Whether every element that's still being graded has just these judges.
-pub fn Program.is_graded_by(self, judges: [Text]) -> Bool {
+pub fn Program.sealed_elements_wait_for(self, judges: [Text]) -> Bool {
   @elements.all(element => not element.ballot.is_sealed() or element.ballot.judges() == judges)
 }
 
-// The change from `earlier` passes the rules about order and grades, whoever makes it.
-pub spec fn Program.keeps_order_and_grades(self, earlier: Program) -> Bool {
+// Whoever makes it, the change from `earlier` passes the rules on what an element keeps: its id,
+// its settled call, its place in the order, its grades and what it was graded as.
+pub spec fn Program.keeps_element_history(self, earlier: Program) -> Bool {
   opaque
   @has_distinct_ids()
     and @keeps_settled_calls(earlier)
@@ -118,7 +122,7 @@ pub spec fn Program.keeps_order_and_grades(self, earlier: Program) -> Bool {
     and every user_id: Text { @grades_may_follow(earlier, user_id) }
 }
 
-// If a change is to one element alone, the rules about order and grades come down to that element.
+// If just one element changes, the rules on ids, order and grades come down to that element.
 pub proof fn Program.edits_one(self, earlier: Program, at: Size, user_id: Str) {
   require at < earlier.elements.size and at < @elements.size
   require @elements == earlier.elements.with_item_at(at, @elements[at])
@@ -132,5 +136,5 @@ pub proof fn Program.edits_one(self, earlier: Program, at: Size, user_id: Str) {
   }
 
   claim if is_followed and now.ballot.judges() == was.ballot.judges() { @unseals_in_full(earlier) }
-  claim if is_followed and now.is_graded_as(was.graded_as()) { @keeps_graded_as(earlier) }
+  claim if is_followed and now.graded_as_may_follow(was.graded_as()) { @keeps_graded_as(earlier) }
 }

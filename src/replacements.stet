@@ -113,10 +113,12 @@ spec fn is_handed_over(
       and program.has_same_calls(earlier)
       and earlier.grade_count() - program.grade_count()
         == earlier.sealed_grade_count(replacement.absent)
-      and (not earlier.has_distinct_ids() or program.keeps_order_and_grades(earlier))
+      and (not earlier.has_distinct_ids() or program.keeps_element_history(earlier))
       and every judges: Panel {
-        if earlier.is_graded_by(judges) {
-          program.is_graded_by(substituted(judges, replacement.absent, replacement.substitute))
+        if earlier.sealed_elements_wait_for(judges) {
+          program.sealed_elements_wait_for(
+            substituted(judges, replacement.absent, replacement.substitute)
+          )
         }
       }
   } else {

@@ -33,7 +33,7 @@ fn attempts_at(jump: Str, parts: [Part]) -> Size { parts.count(part => part.is_a
 spec fn skated(elements: [Element]) -> [Part] { elements.flat_map(element => element.call.parts) }
 
 // The parts of an element that aren't beyond their caps.
-fn remaining(elements: [Element], at: Size) -> List<Part> {
+fn parts_within_caps(elements: [Element], at: Size) -> List<Part> {
   require at < elements.size
 
   spec all = elements[at].call.parts
@@ -77,9 +77,9 @@ pub fn worth_of(elements: [Element], at: Size) -> Worth {
   spec all = elements[at].call.parts
   claim result.is_over_cap == every index in 0..all.size { is_part_over_cap(elements, at, index) }
   claim if result.is_over_cap { result == Worth.of(all, true) }
-  claim if not result.is_over_cap { result == Worth.of(remaining(elements, at), false) }
+  claim if not result.is_over_cap { result == Worth.of(parts_within_caps(elements, at), false) }
 
-  kept = remaining(elements, at)
+  kept = parts_within_caps(elements, at)
   if kept.is_empty() { return Worth.of(elements[at].call.parts, is_over_cap: true) }
   Worth.of(kept, is_over_cap: false)
 }

@@ -151,7 +151,7 @@ pub proof fn worth_follows_calls(one: [Element], other: [Element], at: Size) {
   claim worth_of(one, at) == worth_of(other, at)
 
   same_caps(one, other, at)
-  prove remaining(one, at) == remaining(other, at)
+  prove parts_within_caps(one, at) == parts_within_caps(other, at)
 }
 
 // Nothing that happens to the elements skated after it changes what an element earns.
@@ -180,7 +180,7 @@ proof fn same_points(one: [Element], other: [Element], at: Size) {
   claim score_of(one, at)?.points == score_of(other, at)?.points
 
   same_caps(one, other, at)
-  prove remaining(one, at) == remaining(other, at)
+  prove parts_within_caps(one, at) == parts_within_caps(other, at)
 }
 
 // Whatever base value and points for grades a jump beyond its cap has, the total is the same.

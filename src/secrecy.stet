@@ -86,7 +86,10 @@ pub fn sealed_grades_change_no_get(
 
 // A judge gives one element either of two grades. If that leaves it sealed, another reader gets the
 // same sheet, the same line for each element and the same total, whichever grade it was.
-pub fn sealed_grade_changes_no_reply(
+//
+// The other proofs here start from `differ_in_secret`. This one ties that premise to `Ballot.give`,
+// so a premise that was too narrow to cover real grading would fail here.
+pub fn given_grade_stays_secret(
   program: Program,
   graded: Size,
   author: Reader,

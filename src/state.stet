@@ -15,7 +15,8 @@ pub type Name = Text
   where 1 <= it.char_count() <= 200 and not it.is_blank(),
     "must have 1 to 200 characters, and not be blank"
 
-// The role that sign-in gives the organizer. Every other official has role 0.
+// The roles that sign-in gives. Whether an official calls or judges depends on the competition.
+pub const official_role = 0
 pub const organizer_role = 1
 
 // `token_hash` is none once the token has been revoked. Until `is_renewed`, it's the first token,
@@ -128,7 +129,7 @@ pub fn State.program_ids(self, competition: Str) -> List<Text> {
 
 fn State.has_current_panel(self, program: Program) -> Bool {
   @competitions.get(program.competition) is some(competition)
-    and program.is_graded_by(competition.judges)
+    and program.sealed_elements_wait_for(competition.judges)
 }
 
 pub fn State.supplies_part(self, competition: Str, part: Part) -> Bool {
@@ -175,7 +176,8 @@ pub proof fn State.attempts_share_a_cap(self, id: Text, jump: Text) {
 
 pub State is saved_state.Stored {
   // Stops a change whose token stopped working after its request began. Reads have `User.reading`.
-  // Sign-in lets a pending token reach only the route that confirms it.
+  // Sign-in lets a pending token reach only the route that confirms it. The library names this
+  // method, and its "caller" is anyone who signed in.
   fn check_caller(self, user: saved_state.AppUser, _now: Moment) {
     hash = user.key_hash else return
     is_pending = @officials.get(user.id)?.pending_hash == hash

@@ -47,7 +47,7 @@ fn allowed_from(before: State, make_edit: fn(edit State)) -> List<Text> {
   var after = copy before, users = List<Text>()
   make_edit(edit after)
   for user in ["organizer", "tc", "ann", "bo"] {
-    role = if user == "organizer" { organizer_role } else { 0 }
+    role = if user == "organizer" { organizer_role } else { official_role }
     var tx = saved_state.fake_tx(user, Moment.epoch(), role)
     saved_state.run_rules(before, after, edit tx)
     if tx.broken_rule is none { users.push(user) }
