@@ -1,8 +1,56 @@
 // Scenes for a competition's values, and for which codes a jump may be given.
 import server/scenarios { stored_rows }
 import ./rink { lutz_codes, open_rink, organizer, refusal, total, values_json, with_server }
+import ./scoring { Kind }
 
 with scenarios
+
+test "the organizer supplies values, which the officials can read" {
+  with_server(() => {
+    rink = open_rink()
+    lutz = values_json(:jump, 11.5, 0.59, cap: 1)
+    expect rink.set_values("4Lz", lutz).text_at("code") == "4Lz"
+    expect rink.caller.client.put("{rink.path}/element-types/3A", lutz).status() == 403
+    expect organizer().put("/competitions/none/element-types/3A", lutz).status() == 404
+
+    listed = rink.judges[0].client.get("{rink.path}/element-types")
+    expect listed.int_at("items.size") == 4
+    expect listed.json_at("items.2.base_value") == "11.50"
+    expect listed.json_at("items.2.grade_points.0") == "-2.95"
+  })
+}
+
+test "values can be corrected only while no element uses them" {
+  with_server(() => {
+    rink = open_rink()
+    corrected = values_json(:jump, 8.5, 0.8, cap: 1)
+    expect rink.set_values("3A", corrected).status() == 200
+
+    program = rink.add_program()
+    for _ in 0..2 { _ = rink.confirm(program, "3A") }
+    expect refusal(rink.set_values("3A", values_json(:jump, 9, 0.8))) == "409 in_use"
+    expect rink.set_values("3A", corrected).status() == 200
+    expect open_rink("Gala").set_values("3A", corrected).status() == 200
+  })
+}
+
+test "values that can't be scored are refused" {
+  with_server(() => {
+    rink = open_rink()
+    good = values_json(:jump, 4, 1, cap: 2)
+    expect rink.set_values("3T", good).status() == 200
+    for (part, mistake) in [
+      (`"base_value":4.00`, `"base_value":-4.00`),
+      (`"base_value":4.00`, `"base_value":4.005`),
+      ("[-5.00,", "["),
+      ("[-5.00,", "[5.00,"),
+      (`"cap":2`, `"cap":0`),
+      ("jump", "spin"),
+    ] {
+      expect rink.set_values("3T", good.replace(part, mistake)).status() == 400
+    }
+  })
+}
 
 test "a base value is from 0 to 1,000, and a grade's points are within 1,000 of zero" {
   with_server(() => {
@@ -22,6 +70,25 @@ test "values with a misspelled field are refused" {
     rink = open_rink(codes: lutz_codes)
     misspelled = values_json(:jump, 4.2, 0.42, cap: 2).replace(`"cap"`, `"caps"`)
     expect refusal(rink.set_values("3T", misspelled)) == "400 unknown_name"
+  })
+}
+
+test "a code may have any printable character but a slash, unless it's a jump's" {
+  with_server(() => {
+    rink = open_rink()
+    kind = each(Kind.all)
+    values = values_json(kind, 4, 1)
+    for byte in 33..=126 {
+      code = "3{Char(u8(byte))}T"
+      reply = rink.set_values(code.percent_encode(), values)
+      if code == "3/T" {
+        expect reply.status() == 400
+      } else if kind is :jump and code is "3+T" | "3<T" | "3!T" {
+        expect refusal(reply) == "400 bad_code"
+      } else {
+        expect reply.text_at("code") == code
+      }
+    }
   })
 }
 

@@ -262,7 +262,7 @@ test "no official's request adds more than 4 KB to the store" {
 }
 
 // A quotation mark takes two bytes in JSON.
-test "nor does calling or grading the longest combination" {
+test "calling or grading the longest combination adds less than 4 KB to the store" {
   with_server(() => {
     rink = open_rink(panel_size: 15)
     (jump, variant) = ("\"".repeat(64), "\"".repeat(20))

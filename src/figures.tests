@@ -1,3 +1,4 @@
+// Tests of each judge's count of grades and average.
 import json
 import server/scenarios { Reply, TestClient, kill, start }
 import ./rink {

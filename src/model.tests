@@ -449,7 +449,7 @@ test "the server agrees with a plain model" (panel_size: PanelSize, steps: Steps
 }
 
 // Generated runs seldom put these steps together.
-test "it agrees on an eventful competition, with a panel of each size" with scenarios {
+test "the model agrees on an eventful competition, with a panel of each size" with scenarios {
   set_time_limit(5m)
   mixed: Marks = [5, -5, 1, 2, -3, 4, 4, 0, -1, 3, -2, 1, -4, 2, 5]
   poor: Marks = [-5, -4, -5, -3, -1, -5, -2, -4, -5, -3, -5, 0, -4, -4, -2]
@@ -497,7 +497,7 @@ test "it agrees on an eventful competition, with a panel of each size" with scen
   compare(each(3..=largest_panel), steps)
 }
 
-test "it agrees as reviews move the caps through combinations and variants" with scenarios {
+test "the model agrees as reviews move the caps through combinations and variants" with scenarios {
   marks: Marks = [5, -5, 1, 2, -3, 4, 4, 0, -1, 3, -2, 1, -4, 2, 5]
   steps: List<Step> = [
     // The opening triple leaves the short one over the cap, so the double is graded in its place.

@@ -1,11 +1,40 @@
+// Scenes for officials and their tokens.
 import json
-import server/scenarios { kill, served_routes, start, stored_rows, write }
+import server/scenarios { anonymous, kill, served_routes, start, stored_rows, write }
 import ./rink {
   add_official, code_json, invite, open_rink, organizer, Person, refusal, rink_with, Sample,
   signed_in, with_server,
 }
 
 with scenarios
+
+test "only the organizer adds officials, whose tokens outlast a crash" {
+  with_server(() => {
+    ann = add_official("ann")
+    kill()
+    start([])
+    expect ann.client.post("/officials", `{"name":"bo"}`).status() == 403
+    expect anonymous().post("/officials", `{"name":"bo"}`).status() == 401
+    stranger = signed_in("eve", "a-token-that-was-never-issued")
+    expect stranger.post("/officials", `{"name":"bo"}`).status() == 401
+    expect organizer().post("/officials", `{"name":" "}`).status() == 400
+  })
+}
+
+test "a renewed or revoked token stops working" {
+  with_server(() => {
+    ann = add_official("ann")
+    renewed = ann.renew().client
+    expect ann.client.post("/me/token", "").status() == 401
+    expect renewed.delete("/officials/{ann.id}/token").status() == 403
+    expect organizer().post("/me/token", "").status() == 403
+
+    expect organizer().delete("/officials/{ann.id}/token").status() == 204
+    expect renewed.post("/me/token", "").status() == 401
+    expect organizer().get("/officials").json_at("items.0.is_revoked") == "true"
+    expect organizer().delete("/officials/nobody/token").status() == 404
+  })
+}
 
 // A request that has been sent, all but the last byte of its body. It was signed in when its
 // headers arrived, so a scene can take its token away before it ends.
@@ -86,7 +115,7 @@ test "a judge's first token reads, but doesn't grade" {
   })
 }
 
-test "a caller's first token doesn't call, and is refused for its role as before" {
+test "a caller's first token doesn't call, and a write outside their role gets its usual refusal" {
   with_server(() => {
     tess = invite("Tess")
     rink = rink_with(tess, ["Ann", "Bo", "Cy"].map(name => add_official(name)))

@@ -1,8 +1,18 @@
 // Scenes for the routes that list rows.
 import server/scenarios { Reply }
-import ./rink { lutz_codes, open_rink, with_server }
+import ./rink { add_official, lutz_codes, open_rink, organizer, with_server }
 
 with scenarios
+
+test "the list of officials comes in pages" {
+  with_server(() => {
+    for name in ["ann", "bo", "cy"] { _ = add_official(name) }
+    first = organizer().get("/officials?limit=2")
+    expect first.int_at("items.size") == 2
+    second = organizer().get("/officials?limit=2&from={first.text_at("next")}")
+    expect second.text_at("items.0.name") == "cy" and second.json_at("next") == "null"
+  })
+}
 
 // One field of each item on a page, as in "Mia Noor".
 fn items(page: Reply, field: Str) -> Text {

@@ -1,3 +1,4 @@
+// Scenes for calling, grading, reviewing and totaling a skater's program.
 import json
 import server/scenarios { kill, start }
 import server/two_worlds
@@ -45,20 +46,6 @@ test "only the competition's caller confirms an element or finishes a program" {
       == "400 unknown_code"
     rink.finish(program)
     expect organizer().get(program).json_at("held_by") == "[]"
-  })
-}
-
-test "values can be corrected only while no element uses them" {
-  with_server(() => {
-    rink = open_rink()
-    corrected = values_json(:jump, 8.5, 0.8, cap: 1)
-    expect rink.set_values("3A", corrected).status() == 200
-
-    program = rink.add_program()
-    for _ in 0..2 { _ = rink.confirm(program, "3A") }
-    expect refusal(rink.set_values("3A", values_json(:jump, 9, 0.8))) == "409 in_use"
-    expect rink.set_values("3A", corrected).status() == 200
-    expect open_rink("Gala").set_values("3A", corrected).status() == 200
   })
 }
 

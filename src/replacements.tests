@@ -1,3 +1,4 @@
+// Scenes for replacing an absent judge or caller.
 import json
 import server/scenarios
 import ./rink {
