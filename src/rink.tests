@@ -33,6 +33,11 @@ pub fn organizer() -> TestClient { signed_in("organizer", organizer_token) }
 
 pub data Person { id: Text, client: TestClient }
 
+// An official who's already in the data that a scene starts with.
+pub fn stored_official(id: Str, token: Str) -> Person {
+  Person { id, client: signed_in(id, token) }
+}
+
 // Returns the same person, who now sends this idempotency key with every request.
 pub fn Person.with_key(self, key: Str) -> Person {
   Person { id: @id, client: @client.with_header("idempotency-key", key) }
