@@ -80,5 +80,5 @@ In all of these, whoever has an official's token is that official.
 - A body with a field that its route doesn't know gets 400 `unknown_name`.
 - An official may use 100,000 idempotency keys a day, and then gets 429 for a new one. Using a key again
   with another body gets 409 `key_reused`.
-- Once an official has been replaced, a retry of one of their earlier writes gets 409 `already_done`,
-  even if it's a grade that was withdrawn.
+- Once an official has been replaced, retrying one of their earlier writes with its idempotency key gets
+  409 `already_done`, even if it's a grade that was withdrawn.
